@@ -1,0 +1,104 @@
+// A schedule table, checked once and then laid out as the legs that the kernel walks through.
+//
+// A table with n points has n + 1 stops: its points, and then the end of its cycle. A leg leads
+// from one stop to the next, so the gap after the last point is made of two legs.
+
+import ./ticks { Span }
+
+// The user's number for a task.
+pub type Task = Int
+
+// Activates tasks at an offset from the start of each cycle. The limits are for the gap that
+// follows this point. After the last point, that gap runs to the first point of the next cycle.
+pub data Point { offset: Span, tasks: List<Task>, max_shorten: Span = 0, max_stretch: Span = 0 }
+
+// Why a table was refused. The number is the index of the point that's at fault.
+pub type InvalidTable =
+  | no_points
+  | outside_cycle(Size)
+  | out_of_order(Size)
+  | gap_could_vanish(Size)
+
+InvalidTable is Shown {
+  fn text(self) -> Text {
+    match self {
+      :no_points => "a table needs at least one point"
+      :outside_cycle(point) => "point {point} isn't before the end of the cycle"
+      :out_of_order(point) => "point {point} isn't later than the point before it"
+      :gap_could_vanish(point) => "point {point}'s max_shorten isn't less than the gap after it"
+    }
+  }
+}
+
+internal data Leg { length: Span, max_shorten: Span, max_stretch: Span }
+
+pub type Table { pub readonly cycle: Span, pub readonly points: List<Point>, legs: List<Leg> }
+  claim is_playable(@cycle, @points)
+  claim @legs.size == @points.size + 1
+  claim every stop, leg in @legs { leg == leg_after(@cycle, @points, stop) }
+
+// Makes a table that repeats every `cycle` ticks. Its points have to be in order of their offsets.
+pub fn Table.new(cycle: Span, take points: List<Point>) -> Table fails InvalidTable {
+  claim succeeds == is_playable(cycle, old points)
+  claim if succeeds { result.cycle == cycle and result.points == old points }
+
+  if points.is_empty() { fail :no_points }
+  for index, point in points {
+    if point.offset >= cycle { fail :outside_cycle(index) }
+    if index > 0 and point.offset <= points[index - 1].offset { fail :out_of_order(index) }
+  }
+
+  for index, point in points {
+    if point.max_shorten >= gap_after(cycle, points, index) { fail :gap_could_vanish(index) }
+  }
+
+  legs = List.filled_by(points.size + 1, stop => leg_after(cycle, points, stop))
+  Table { cycle, points, legs }
+}
+
+// The stop that stands for the end of the cycle.
+internal fn Table.end_stop(self) -> Size { @points.size }
+
+// The leg that begins at a stop.
+internal fn Table.leg(self, stop: Size) -> Leg {
+  proved require stop <= @end_stop()
+
+  @legs[stop]
+}
+
+// The written distance from a point to the next one, which may be in the next cycle.
+fn gap_after(cycle: Span, points: [Point], index: Size) -> Int {
+  proved require index < points.size
+
+  next = if index + 1 < points.size { points[index + 1].offset } else { cycle + points[0].offset }
+  next - points[index].offset
+}
+
+// The two legs of the last gap share its limits. The one before the end of the cycle takes all that
+// it can while staying a tick long, so a queued table never starts on top of the last point.
+fn leg_after(cycle: Span, points: [Point], stop: Size) -> Leg {
+  proved require is_playable(cycle, points), stop <= points.size
+
+  if stop + 1 < points.size {
+    point = points[stop]
+    length = gap_after(cycle, points, stop)
+    return Leg { length, max_shorten: point.max_shorten, max_stretch: point.max_stretch }
+  }
+
+  last = points[points.size - 1]
+  tail = cycle - last.offset
+  tail_shorten = min(last.max_shorten, tail - 1)
+  if stop < points.size {
+    Leg { length: tail, max_shorten: tail_shorten, max_stretch: last.max_stretch }
+  } else {
+    Leg { length: points[0].offset, max_shorten: last.max_shorten - tail_shorten, max_stretch: 0 }
+  }
+}
+
+// Every point is inside the cycle, and comes before the next even if its gap is fully shortened.
+spec fn is_playable(cycle: Int, points: [Point]) -> Bool {
+  points.size > 0 and every index, point in points {
+    next = if index + 1 < points.size { points[index + 1].offset } else { cycle + points[0].offset }
+    point.offset < cycle and point.offset < next - point.max_shorten
+  }
+}
