@@ -1,8 +1,12 @@
 // Activates tasks from repeating schedule tables, and stretches or shortens the gaps between their
 // points to stay aligned with an outside clock.
+//
+// The kernel reads no clock and sets no timer. Its user wakes at `next_alarm`, and calls `poll`
+// until that returns none.
 
 pub module
 
+import ./alarms { Alarms }
 import ./tables
 import ./ticks
 
@@ -12,3 +16,86 @@ pub type Task = tables.Task
 pub type Point = tables.Point
 pub type Table = tables.Table
 pub type InvalidTable = tables.InvalidTable
+
+// A table's index in the list that its kernel was made from.
+pub type TableId = Size
+
+// A table has reached one of its points, or the end of its cycle. `at` is when that was due on the
+// controller's clock, however late it was polled.
+pub data Event { table: TableId, at: Time, kind: EventKind }
+
+pub type EventKind = point(Size) | cycle_end
+
+// Why a command was refused. A refused command changes nothing.
+pub type Refusal = not_stopped(TableId)
+
+Refusal is Shown {
+  fn text(self) -> Text {
+    match self {
+      :not_stopped(id) => "table {id} isn't stopped"
+    }
+  }
+}
+
+// A running table is on its way to `stop`, and reaches it at `due`.
+type Run { stop: Size, due: Int }
+type State = stopped | running(Run)
+
+pub type Kernel { pub readonly tables: List<Table>, states: List<State>, alarms: Alarms }
+
+// Makes a kernel whose tables are all stopped. None of its methods allocates.
+pub fn Kernel.new(take tables: List<Table>) -> Kernel {
+  count = tables.size
+  Kernel { tables, states: List.filled(count, State.stopped), alarms: Alarms.new(count) }
+}
+
+// Starts a table whose first cycle begins at the given time on the controller's clock.
+pub fn Kernel.start(edit self, id: TableId, at: Time) fails Refusal {
+  require id < @tables.size
+
+  if @states[id] is not :stopped { fail :not_stopped(id) }
+  due = at + @tables[id].points[0].offset
+  @states[id] = :running(Run { stop: 0, due })
+  @alarms.set(id, due)
+}
+
+// Stops a table at once, and drops any of its events that haven't been polled.
+pub fn Kernel.stop(edit self, id: TableId) {
+  require id < @tables.size
+
+  @states[id] = :stopped
+  @alarms.clear(id)
+}
+
+// When a table's next event is due, or none if it isn't running.
+pub fn Kernel.alarm(self, id: TableId) -> Int? {
+  require id < @tables.size
+
+  if @states[id] is :running(run) { run.due } else { none }
+}
+
+// The earliest of the tables' alarms, for a controller that has a single timer.
+pub fn Kernel.next_alarm(self) -> Int? { @alarms.earliest()?.at }
+
+// Returns the earliest event that's due by `now`, and moves its table on. Events that are due
+// together come in the order of their tables.
+pub fn Kernel.poll(edit self, now: Time) -> Event? {
+  alarm = try @alarms.earliest()
+  if alarm.at > now { return none }
+  id = alarm.table
+  :running(run) = @states[id] else panic("only a running table has an alarm")
+  table = @tables[id]
+
+  // The next alarm is measured from this one and not from `now`, so that waking late adds no drift.
+  due = run.due + table.leg(run.stop).length
+  is_end = run.stop == table.end_stop()
+  event = Event { table: id, at: run.due, kind: if is_end { :cycle_end } else { :point(run.stop) } }
+  @states[id] = :running(Run { stop: if is_end { 0 } else { run.stop + 1 }, due })
+  @alarms.set(id, due)
+  event
+}
+
+// The tasks that one of this kernel's events activates. The end of a cycle has none.
+pub fn Kernel.tasks(self, event: Event) -> [Task] {
+  if event.kind is :point(index) { @tables[event.table].points[index].tasks } else { [] }
+}
