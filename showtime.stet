@@ -21,8 +21,9 @@ pub type InvalidTable = tables.InvalidTable
 pub type TableId = Size
 
 // A table has reached one of its points, or the end of its cycle. `at` is when that was due on the
-// controller's clock, however late it was polled.
-pub data Event { table: TableId, at: Time, kind: EventKind }
+// controller's clock, however late it was polled. `correction` is how much was added to the wait
+// from this event to the table's next one, and is negative if that wait was shortened.
+pub data Event { table: TableId, at: Time, kind: EventKind, correction: Int }
 
 pub type EventKind = point(Size) | cycle_end
 
@@ -41,7 +42,15 @@ Refusal is Shown {
 type Run { stop: Size, due: Int }
 type State = stopped | running(Run)
 
-pub type Kernel { pub readonly tables: List<Table>, states: List<State>, alarms: Alarms }
+// What the show's clock said at a time on the controller's.
+type Reading { local: Time, show: Time }
+
+pub type Kernel {
+  pub readonly tables: List<Table>,
+  states: List<State>,
+  alarms: Alarms,
+  reading: Reading? = none,
+}
 
 // Makes a kernel whose tables are all stopped. None of its methods allocates.
 pub fn Kernel.new(take tables: List<Table>) -> Kernel {
@@ -67,6 +76,10 @@ pub fn Kernel.stop(edit self, id: TableId) {
   @alarms.clear(id)
 }
 
+// Records that the show's clock read `show` when the controller's read `local`, in place of any
+// earlier reading. It moves no alarm: each gap is corrected as it begins.
+pub fn Kernel.sync(edit self, local: Time, show: Time) { @reading = Reading { local, show } }
+
 // When a table's next event is due, or none if it isn't running.
 pub fn Kernel.alarm(self, id: TableId) -> Int? {
   require id < @tables.size
@@ -86,10 +99,18 @@ pub fn Kernel.poll(edit self, now: Time) -> Event? {
   :running(run) = @states[id] else panic("only a running table has an alarm")
   table = @tables[id]
 
+  leg = table.leg(run.stop)
+  correction = if @reading is some(reading) {
+    leg.correction(table.error_at(run.stop, reading.show + (run.due - reading.local)))
+  } else {
+    0
+  }
+
   // The next alarm is measured from this one and not from `now`, so that waking late adds no drift.
-  due = run.due + table.leg(run.stop).length
+  due = run.due + leg.length + correction
   is_end = run.stop == table.end_stop()
-  event = Event { table: id, at: run.due, kind: if is_end { :cycle_end } else { :point(run.stop) } }
+  kind: EventKind = if is_end { :cycle_end } else { :point(run.stop) }
+  event = Event { table: id, at: run.due, kind, correction }
   @states[id] = :running(Run { stop: if is_end { 0 } else { run.stop + 1 }, due })
   @alarms.set(id, due)
   event

@@ -3,7 +3,7 @@
 // A table with n points has n + 1 stops: its points, and then the end of its cycle. A leg leads
 // from one stop to the next, so the gap after the last point is made of two legs.
 
-import ./ticks { Span }
+import ./ticks { Span, Time }
 
 // The user's number for a task.
 pub type Task = Int
@@ -32,15 +32,23 @@ InvalidTable is Shown {
 
 internal data Leg { length: Span, max_shorten: Span, max_stretch: Span }
 
-pub type Table { pub readonly cycle: Span, pub readonly points: List<Point>, legs: List<Leg> }
+pub type Table {
+  pub readonly cycle: Span,
+  pub readonly points: List<Point>,
+  pub readonly origin: Time,
+  legs: List<Leg>,
+}
   claim is_playable(@cycle, @points)
   claim @legs.size == @points.size + 1
   claim every stop, leg in @legs { leg == leg_after(@cycle, @points, stop) }
 
 // Makes a table that repeats every `cycle` ticks. Its points have to be in order of their offsets.
-pub fn Table.new(cycle: Span, take points: List<Point>) -> Table fails InvalidTable {
+// It's aligned when its cycles begin a whole number of cycles from `origin`, in show time.
+pub fn Table.new(cycle: Span, take points: List<Point>, origin: Time = 0) -> Table
+    fails InvalidTable {
   claim succeeds == is_playable(cycle, old points)
   claim if succeeds { result.cycle == cycle and result.points == old points }
+  claim if succeeds { result.origin == origin }
 
   if points.is_empty() { fail :no_points }
   for index, point in points {
@@ -53,7 +61,7 @@ pub fn Table.new(cycle: Span, take points: List<Point>) -> Table fails InvalidTa
   }
 
   legs = List.filled_by(points.size + 1, stop => leg_after(cycle, points, stop))
-  Table { cycle, points, legs }
+  Table { cycle, points, origin, legs }
 }
 
 // The stop that stands for the end of the cycle.
@@ -65,6 +73,25 @@ internal fn Table.leg(self, stop: Size) -> Leg {
 
   @legs[stop]
 }
+
+// How far a stop is from the start of its cycle.
+internal fn Table.position(self, stop: Size) -> Span {
+  proved require stop <= @end_stop()
+
+  if stop == @end_stop() { @cycle } else { @points[stop].offset }
+}
+
+// How early it is to reach a stop at this show time, or a negative number if it's late. The answer
+// is for the nearer alignment, and at exactly half a cycle the table counts as early.
+internal fn Table.error_at(self, stop: Size, show_time: Int) -> Int {
+  proved require stop <= @end_stop()
+
+  early = (@origin + @position(stop) - show_time).floor_mod(@cycle)
+  if 2 * early > @cycle { early - @cycle } else { early }
+}
+
+// The part of an error that this leg can take up.
+internal fn Leg.correction(self, error: Int) -> Int { error.clamp(-@max_shorten, @max_stretch) }
 
 // The written distance from a point to the next one, which may be in the next cycle.
 fn gap_after(cycle: Span, points: [Point], index: Size) -> Int {

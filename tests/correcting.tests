@@ -1,0 +1,84 @@
+import showtime { Kernel, Point, Span, Table, Time }
+import ./helpers { events_until, point, point_times }
+
+// A table that starts at local time 0, when the show's clock reads `show`.
+fn started(cycle: Span, points: [Point], show: Time, origin: Time = 0) -> Kernel {
+  var kernel = Kernel.new([Table.new(cycle, points, origin: origin)])
+  kernel.start(0, 0)
+  kernel.sync(0, show)
+  kernel
+}
+
+// The gaps after these points can be shortened by 2 and 3, and stretched by 4 and 5.
+fn two_points() -> List<Point> { [point(0, 2, 4), point(50, 3, 5)] }
+
+test "an early table stretches each gap up to its limit, until the error is gone" {
+  var kernel = started(100, two_points(), 89)
+  expect point_times(edit kernel, 300) == [0, 54, 109, 161, 211, 261]
+}
+
+test "a late table shortens each gap up to its limit, until the error is gone" {
+  var kernel = started(100, two_points(), 6)
+  expect point_times(edit kernel, 250) == [0, 48, 95, 144, 194, 244]
+}
+
+test "each event reports the correction to the wait that follows it" {
+  var kernel = started(100, two_points(), 6)
+  expect events_until(edit kernel, 150).map(event => event.correction) == [-2, -3, 0, -1, 0]
+}
+
+test "a table corrects toward the nearer alignment, and stretches on a tie" {
+  (cycle, show, correction) = each(
+    (100, 49, -2),
+    (100, 50, 4),
+    (100, 51, 4),
+    (101, 50, -2),
+    (101, 51, 4),
+    (100, 700, 0),
+    (100, 799, 1),
+  )
+
+  var kernel = started(cycle, two_points(), show)
+  expect kernel.poll(0)?.correction == correction
+}
+
+test "a table that can't go the nearer way doesn't go the long way around" {
+  var kernel = started(100, [point(0, 0, 50)], 1)
+  expect point_times(edit kernel, 300) == [0, 100, 200, 300]
+}
+
+test "cycles are counted from the table's origin, even before the show reaches it" {
+  var kernel = started(100, [point(0, 9, 9)], 27, origin: each(30, 130, 90_030))
+  expect point_times(edit kernel, 250) == [0, 103, 203]
+}
+
+test "the gap that crosses the end of the cycle can be shortened on both sides of it" {
+  var kernel = started(100, [point(40), point(95, 10)], 30)
+  expect events_until(edit kernel, 130).map(event => (Int(event.at), event.correction))
+    == [(40, 0), (95, -4), (96, -6), (130, 0)]
+}
+
+test "a reading moves no alarm, and a correction under way isn't made twice" {
+  var kernel = started(100, two_points(), 97)
+  expect kernel.poll(0)?.correction == 3
+  kernel.sync(20, 117)
+  expect kernel.alarm(0) == 53
+  expect point_times(edit kernel, 160) == [53, 103, 153]
+}
+
+test "a show that jumps ahead or rewinds skips and repeats nothing" {
+  var kernel = started(100, two_points(), 5000)
+  expect point_times(edit kernel, 60) == [0, 50]
+  kernel.sync(60, each(65, 9_000_065))
+  expect point_times(edit kernel, 250) == [100, 148, 195, 245]
+}
+
+test "the longest cycle works at the far ends of both clocks" {
+  cycle = 100_000_000_000_000_000
+  last = 4_000_000_000_000_000_000
+  var kernel = Kernel.new([Table.new(cycle, [point(0, cycle - 1, cycle)], origin: each(0, last))])
+  kernel.start(0, last)
+  kernel.sync(each(1, last - cycle + 1), each(0, last))
+  expect kernel.poll(last)?.correction == 1
+  expect kernel.alarm(0) == last + cycle + 1
+}
