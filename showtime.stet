@@ -7,6 +7,7 @@
 pub module
 
 import ./alarms { Alarms }
+import ./signal { Reading, Signal }
 import ./tables
 import ./ticks
 
@@ -23,9 +24,22 @@ pub type TableId = Size
 // A table has reached one of its points, or the end of its cycle. `at` is when that was due on the
 // controller's clock, however late it was polled. `correction` is how much was added to the wait
 // from this event to the table's next one, and is negative if that wait was shortened.
-pub data Event { table: TableId, at: Time, kind: EventKind, correction: Int }
+pub data Event { table: TableId, at: Time, kind: EventKind, alignment: Alignment, correction: Int }
 
 pub type EventKind = point(Size) | cycle_end
+
+// How a running table compares with show time. The number is its error: how early it is, or a
+// negative number if it's late.
+pub type Alignment = in_step(Int) | out_of_step(Int) | no_signal
+
+pub fn Alignment.error(self) -> Int? {
+  match self {
+    :in_step(error) | :out_of_step(error) => error
+    :no_signal => none
+  }
+}
+
+pub type Status = stopped | running(Alignment)
 
 // Why a command was refused. A refused command changes nothing.
 pub type Refusal = not_stopped(TableId)
@@ -42,20 +56,32 @@ Refusal is Shown {
 type Run { stop: Size, due: Int }
 type State = stopped | running(Run)
 
-// What the show's clock said at a time on the controller's.
-type Reading { local: Time, show: Time }
+// How the run's next stop compares with a show clock that's `lead` ahead of the controller's.
+fn Run.alignment(self, table: Table, lead: Int?) -> Alignment {
+  show_time = @due + (lead else return :no_signal)
+  error = table.error_at(@stop, show_time)
+  if error.abs() <= table.tolerance { :in_step(error) } else { :out_of_step(error) }
+}
 
 pub type Kernel {
   pub readonly tables: List<Table>,
   states: List<State>,
   alarms: Alarms,
-  reading: Reading? = none,
+  signal: Signal,
 }
 
-// Makes a kernel whose tables are all stopped. None of its methods allocates.
-pub fn Kernel.new(take tables: List<Table>) -> Kernel {
+// Makes a kernel whose tables are all stopped. The signal counts as lost when its latest reading is
+// more than `signal_timeout` old.
+pub fn Kernel.new(take tables: List<Table>, signal_timeout: Int) -> Kernel {
+  require signal_timeout >= 0
+
   count = tables.size
-  Kernel { tables, states: List.filled(count, State.stopped), alarms: Alarms.new(count) }
+  Kernel {
+    tables,
+    states: List.filled(count, State.stopped),
+    alarms: Alarms.new(count),
+    signal: Signal { timeout: signal_timeout },
+  }
 }
 
 // Starts a table whose first cycle begins at the given time on the controller's clock.
@@ -78,7 +104,26 @@ pub fn Kernel.stop(edit self, id: TableId) {
 
 // Records that the show's clock read `show` when the controller's read `local`, in place of any
 // earlier reading. It moves no alarm: each gap is corrected as it begins.
-pub fn Kernel.sync(edit self, local: Time, show: Time) { @reading = Reading { local, show } }
+pub fn Kernel.sync(edit self, local: Time, show: Time) { @signal.latest = Reading { local, show } }
+
+// Treats the signal as lost until the next reading, without waiting for the timeout.
+pub fn Kernel.drop_signal(edit self) { @signal.latest = none }
+
+// Whether a table is running, and if so how its pending alarm compares with show time.
+pub fn Kernel.status(self, id: TableId, now: Time) -> Status {
+  require id < @tables.size
+
+  match @states[id] {
+    :stopped => :stopped
+    :running(run) => :running(run.alignment(@tables[id], @signal.lead(now)))
+  }
+}
+
+pub fn Kernel.is_in_step(self, id: TableId, now: Time) -> Bool {
+  require id < @tables.size
+
+  @status(id, now) is :running(:in_step(_))
+}
 
 // When a table's next event is due, or none if it isn't running.
 pub fn Kernel.alarm(self, id: TableId) -> Int? {
@@ -100,17 +145,14 @@ pub fn Kernel.poll(edit self, now: Time) -> Event? {
   table = @tables[id]
 
   leg = table.leg(run.stop)
-  correction = if @reading is some(reading) {
-    leg.correction(table.error_at(run.stop, reading.show + (run.due - reading.local)))
-  } else {
-    0
-  }
+  alignment = run.alignment(table, @signal.lead(run.due))
+  correction = if alignment.error() is some(error) { leg.correction(error) } else { 0 }
 
   // The next alarm is measured from this one and not from `now`, so that waking late adds no drift.
   due = run.due + leg.length + correction
   is_end = run.stop == table.end_stop()
   kind: EventKind = if is_end { :cycle_end } else { :point(run.stop) }
-  event = Event { table: id, at: run.due, kind, correction }
+  event = Event { table: id, at: run.due, kind, alignment, correction }
   @states[id] = :running(Run { stop: if is_end { 0 } else { run.stop + 1 }, due })
   @alarms.set(id, due)
   event

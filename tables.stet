@@ -35,6 +35,7 @@ internal data Leg { length: Span, max_shorten: Span, max_stretch: Span }
 pub type Table {
   pub readonly cycle: Span,
   pub readonly points: List<Point>,
+  pub readonly tolerance: Span,
   pub readonly origin: Time,
   legs: List<Leg>,
 }
@@ -43,12 +44,17 @@ pub type Table {
   claim every stop, leg in @legs { leg == leg_after(@cycle, @points, stop) }
 
 // Makes a table that repeats every `cycle` ticks. Its points have to be in order of their offsets.
-// It's aligned when its cycles begin a whole number of cycles from `origin`, in show time.
-pub fn Table.new(cycle: Span, take points: List<Point>, origin: Time = 0) -> Table
-    fails InvalidTable {
+// It's aligned when its cycles begin a whole number of cycles from `origin`, in show time, and in
+// step when it's no more than `tolerance` from that.
+pub fn Table.new(
+  cycle: Span,
+  take points: List<Point>,
+  tolerance: Span = 0,
+  origin: Time = 0,
+) -> Table fails InvalidTable {
   claim succeeds == is_playable(cycle, old points)
   claim if succeeds { result.cycle == cycle and result.points == old points }
-  claim if succeeds { result.origin == origin }
+  claim if succeeds { result.tolerance == tolerance and result.origin == origin }
 
   if points.is_empty() { fail :no_points }
   for index, point in points {
@@ -61,7 +67,7 @@ pub fn Table.new(cycle: Span, take points: List<Point>, origin: Time = 0) -> Tab
   }
 
   legs = List.filled_by(points.size + 1, stop => leg_after(cycle, points, stop))
-  Table { cycle, points, origin, legs }
+  Table { cycle, points, tolerance, origin, legs }
 }
 
 // The stop that stands for the end of the cycle.

@@ -1,9 +1,9 @@
 import showtime { Kernel, Point, Span, Table, Time }
-import ./helpers { events_until, point, point_times }
+import ./helpers { events_until, no_timeout, point, point_times }
 
 // A table that starts at local time 0, when the show's clock reads `show`.
 fn started(cycle: Span, points: [Point], show: Time, origin: Time = 0) -> Kernel {
-  var kernel = Kernel.new([Table.new(cycle, points, origin: origin)])
+  var kernel = Kernel.new([Table.new(cycle, points, origin: origin)], no_timeout)
   kernel.start(0, 0)
   kernel.sync(0, show)
   kernel
@@ -76,7 +76,8 @@ test "a show that jumps ahead or rewinds skips and repeats nothing" {
 test "the longest cycle works at the far ends of both clocks" {
   cycle = 100_000_000_000_000_000
   last = 4_000_000_000_000_000_000
-  var kernel = Kernel.new([Table.new(cycle, [point(0, cycle - 1, cycle)], origin: each(0, last))])
+  var kernel =
+    Kernel.new([Table.new(cycle, [point(0, cycle - 1, cycle)], origin: each(0, last))], no_timeout)
   kernel.start(0, last)
   kernel.sync(each(1, last - cycle + 1), each(0, last))
   expect kernel.poll(last)?.correction == 1

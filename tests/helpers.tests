@@ -1,5 +1,7 @@
 import showtime { Event, Kernel, Point, Span, Time }
 
+pub const no_timeout = Int.max_value()
+
 // A point whose one task has the same number as its offset.
 pub fn point(offset: Span, max_shorten: Span = 0, max_stretch: Span = 0) -> Point {
   Point { offset, tasks: [offset], max_shorten, max_stretch }

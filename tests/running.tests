@@ -1,8 +1,8 @@
 import showtime { Kernel, Point, Refusal, Table }
-import ./helpers { events_until, point, point_times }
+import ./helpers { events_until, no_timeout, point, point_times }
 
 fn two_tables() -> Kernel {
-  Kernel.new([Table.new(100, [point(10), point(40)]), Table.new(60, [point(0)])])
+  Kernel.new([Table.new(100, [point(10), point(40)]), Table.new(60, [point(0)])], no_timeout)
 }
 
 test "a table repeats its points, with one alarm at a time" {
@@ -34,7 +34,8 @@ test "a late poll reports all that was missed, in order and with no drift" {
 }
 
 test "a point activates its tasks, and the end of a cycle activates none" {
-  var kernel = Kernel.new([Table.new(10, [Point { offset: 2, tasks: [7, 3] }, point(5)])])
+  var kernel =
+    Kernel.new([Table.new(10, [Point { offset: 2, tasks: [7, 3] }, point(5)])], no_timeout)
   kernel.start(0, 0)
   events = events_until(edit kernel, 10)
   expect events.map(event => copy kernel.tasks(event)) == [[7, 3], [5], []]
@@ -59,6 +60,6 @@ test "a stopped table falls silent, and starts again from its first point" {
 }
 
 test "a kernel with no tables has nothing to do" {
-  var kernel = Kernel.new([])
+  var kernel = Kernel.new([], no_timeout)
   expect kernel.next_alarm() is none and kernel.poll(9) is none
 }

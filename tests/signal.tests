@@ -1,0 +1,58 @@
+import showtime { Kernel, Table }
+import ./helpers { events_until, point, point_times }
+
+// Its table is in step within 2 ticks, and a reading is good for 200.
+fn started() -> Kernel {
+  var kernel = Kernel.new([Table.new(100, [point(0, 5, 5)], tolerance: 2)], 200)
+  kernel.start(0, 0)
+  kernel
+}
+
+test "a table is in step within its tolerance, on either side" {
+  var kernel = started()
+  expect kernel.status(0, 0) == :running(:no_signal) and not kernel.is_in_step(0, 0)
+  for error in -3..=3 {
+    kernel.sync(0, 100 - error)
+    is_close = error.abs() < 3
+    expect kernel.status(0, 0)
+      == :running(if is_close { :in_step(error) } else { :out_of_step(error) })
+    expect kernel.is_in_step(0, 0) == is_close
+  }
+
+  kernel.sync(0, 0)
+  kernel.stop(0)
+  expect kernel.status(0, 0) == :stopped and not kernel.is_in_step(0, 0)
+}
+
+test "each event says how far off it was, and an error within the tolerance is still corrected" {
+  var kernel = started()
+  kernel.sync(0, 7)
+  points = events_until(edit kernel, 200).filter(event => event.kind is :point(_))
+  expect points.map(event => event.alignment) == [:out_of_step(-7), :in_step(-2), :in_step(0)]
+}
+
+test "a reading is good up to the timeout and no longer" {
+  var kernel = started()
+  kernel.sync(0, 0)
+  _ = events_until(edit kernel, 200)
+  expect kernel.is_in_step(0, 200)
+  expect kernel.status(0, 201) == :running(:no_signal)
+}
+
+test "without the signal a table keeps its written gaps, and corrects again when it returns" {
+  var kernel = started()
+  kernel.sync(0, 70)
+  expect point_times(edit kernel, 450) == [0, 105, 210, 310, 410]
+  expect kernel.status(0, 450) == :running(:no_signal)
+  kernel.sync(450, 548)
+  expect point_times(edit kernel, 750) == [510, 605, 702]
+}
+
+test "a dropped signal stops corrections at once" {
+  var kernel = started()
+  kernel.sync(0, 70)
+  expect point_times(edit kernel, 50) == [0]
+  kernel.drop_signal()
+  expect kernel.status(0, 50) == :running(:no_signal)
+  expect point_times(edit kernel, 350) == [105, 205, 305]
+}
