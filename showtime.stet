@@ -26,7 +26,9 @@ pub type TableId = Size
 // from this event to the table's next one, and is negative if that wait was shortened.
 pub data Event { table: TableId, at: Time, kind: EventKind, alignment: Alignment, correction: Int }
 
-pub type EventKind = point(Size) | cycle_end
+// `point` has the point's index. `switch` is the end of a cycle at which the table stopped, and the
+// one that it names began.
+pub type EventKind = point(Size) | cycle_end | switch(TableId)
 
 // How a running table compares with show time. The number is its error: how early it is, or a
 // negative number if it's late.
@@ -39,22 +41,25 @@ pub fn Alignment.error(self) -> Int? {
   }
 }
 
-pub type Status = stopped | running(Alignment)
+pub type Status = stopped | queued | running(Alignment)
 
 // Why a command was refused. A refused command changes nothing.
-pub type Refusal = not_stopped(TableId)
+pub type Refusal = not_stopped(TableId) | not_running(TableId)
 
 Refusal is Shown {
   fn text(self) -> Text {
     match self {
       :not_stopped(id) => "table {id} isn't stopped"
+      :not_running(id) => "table {id} isn't running"
     }
   }
 }
 
 // A running table is on its way to `stop`, and reaches it at `due`.
-type Run { stop: Size, due: Int }
-type State = stopped | running(Run)
+type Run { stop: Size, due: Int, successor: TableId? = none }
+
+// A queued table names the one whose successor it is.
+type State = stopped | queued(TableId) | running(Run)
 
 // How the run's next stop compares with a show clock that's `lead` ahead of the controller's.
 fn Run.alignment(self, table: Table, lead: Int?) -> Alignment {
@@ -89,14 +94,38 @@ pub fn Kernel.start(edit self, id: TableId, at: Time) fails Refusal {
   require id < @tables.size
 
   if @states[id] is not :stopped { fail :not_stopped(id) }
+  @begin(id, at)
+}
+
+fn Kernel.begin(edit self, id: TableId, at: Time) {
   due = at + @tables[id].points[0].offset
   @states[id] = :running(Run { stop: 0, due })
   @alarms.set(id, due)
 }
 
-// Stops a table at once, and drops any of its events that haven't been polled.
+// Has a stopped table take over from a running one at the next end of a cycle that `poll` reports.
+// A table that was already queued there is stopped, unless it's the same one.
+pub fn Kernel.queue(edit self, next: TableId, after: TableId) fails Refusal {
+  require next < @tables.size, after < @tables.size
+
+  :running(run) = @states[after] else fail :not_running(after)
+  if run.successor == next { return }
+  if @states[next] is not :stopped { fail :not_stopped(next) }
+  if run.successor is some(replaced) { @states[replaced] = :stopped }
+  @states[after] = :running(Run { ..run, successor: next })
+  @states[next] = :queued(after)
+}
+
+// Stops a table at once, and drops any of its events that haven't been polled. A table that was
+// queued after it is stopped too. Stopping a queued table calls off the switch.
 pub fn Kernel.stop(edit self, id: TableId) {
   require id < @tables.size
+
+  match @states[id] {
+    :stopped => {}
+    :queued(after) => if edit @states[after] is :running(run) { run.successor = none }
+    :running(run) => if run.successor is some(next) { @states[next] = :stopped }
+  }
 
   @states[id] = :stopped
   @alarms.clear(id)
@@ -115,6 +144,7 @@ pub fn Kernel.status(self, id: TableId, now: Time) -> Status {
 
   match @states[id] {
     :stopped => :stopped
+    :queued(_) => :queued
     :running(run) => :running(run.alignment(@tables[id], @signal.lead(now)))
   }
 }
@@ -144,16 +174,22 @@ pub fn Kernel.poll(edit self, now: Time) -> Event? {
   :running(run) = @states[id] else panic("only a running table has an alarm")
   table = @tables[id]
 
-  leg = table.leg(run.stop)
   alignment = run.alignment(table, @signal.lead(run.due))
+  is_end = run.stop == table.end_stop()
+  if is_end and run.successor is some(next) {
+    @stop(id)
+    @begin(next, run.due)
+    return Event { table: id, at: run.due, kind: :switch(next), alignment, correction: 0 }
+  }
+
+  leg = table.leg(run.stop)
   correction = if alignment.error() is some(error) { leg.correction(error) } else { 0 }
 
   // The next alarm is measured from this one and not from `now`, so that waking late adds no drift.
   due = run.due + leg.length + correction
-  is_end = run.stop == table.end_stop()
   kind: EventKind = if is_end { :cycle_end } else { :point(run.stop) }
   event = Event { table: id, at: run.due, kind, alignment, correction }
-  @states[id] = :running(Run { stop: if is_end { 0 } else { run.stop + 1 }, due })
+  @states[id] = :running(Run { ..run, stop: if is_end { 0 } else { run.stop + 1 }, due })
   @alarms.set(id, due)
   event
 }
