@@ -103,6 +103,15 @@ fn Kernel.begin(edit self, id: TableId, at: Time) {
   @alarms.set(id, due)
 }
 
+// The first time from `now` on at which a table could start and be aligned already, or none if
+// there's no signal.
+pub fn Kernel.aligned_start(self, id: TableId, now: Time) -> Int? {
+  require id < @tables.size
+
+  show_time = now + try @signal.lead(now)
+  now + (@tables[id].origin - show_time).floor_mod(@tables[id].cycle)
+}
+
 // Has a stopped table take over from a running one at the next end of a cycle that `poll` reports.
 // A table that was already queued there is stopped, unless it's the same one.
 pub fn Kernel.queue(edit self, next: TableId, after: TableId) fails Refusal {

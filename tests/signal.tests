@@ -56,3 +56,12 @@ test "a dropped signal stops corrections at once" {
   expect kernel.status(0, 50) == :running(:no_signal)
   expect point_times(edit kernel, 350) == [105, 205, 305]
 }
+
+test "a table can wait for the show, and be in step from its first point" {
+  var kernel = Kernel.new([Table.new(100, [point(10, 5, 5)], origin: 30)], 200)
+  expect kernel.aligned_start(0, 0) is none
+  kernel.sync(0, 1010)
+  expect [0, 20, 21, 201].map(now => kernel.aligned_start(0, now)) == [20, 20, 120, none]
+  kernel.start(0, 120)
+  expect kernel.poll(130)?.alignment == :in_step(0)
+}
