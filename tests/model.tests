@@ -1,0 +1,198 @@
+// Compares the kernel with a slow model, which counts down tick by tick, finds the nearer alignment
+// by searching, and corrects a wait one tick at a time.
+
+import random { Rng }
+import showtime { Alignment, Event, Kernel, Point, Status, Table }
+import ./helpers { events_until }
+
+const table_count = 5
+const signal_timeout = 40
+
+data Plan { cycle: Int, points: List<Point>, tolerance: Int, origin: Int }
+
+// `next` is the index of a point, or the number of points for the end of the cycle.
+data Playing { next: Int, wait: Int, successor: Int? = none }
+
+data Model {
+  plans: List<Plan>,
+  playing: List<Playing?>,
+  now: Int = 0,
+  show: Int? = none,
+  silent_for: Int = 0,
+}
+
+fn Model.is_queued(self, id: Int) -> Bool {
+  @playing.any(playing => playing is some(ahead) and ahead.successor == id)
+}
+
+fn Model.is_stopped(self, id: Int) -> Bool { @playing[id] is none and not @is_queued(id) }
+
+fn Model.start(edit self, id: Int, delay: Int) {
+  @playing[id] = Playing { next: 0, wait: delay + @plans[id].points[0].offset }
+}
+
+fn Model.stop(edit self, id: Int) {
+  @playing[id] = none
+  for edit playing in @playing {
+    if edit playing is some(ahead) and ahead.successor == id { ahead.successor = none }
+  }
+}
+
+fn Model.tick(edit self) {
+  @now += 1
+  @silent_for += 1
+  @show = if @silent_for > signal_timeout { none } else { @show.map(show => show + 1) }
+  for edit playing in @playing {
+    if edit playing is some(running) { running.wait -= 1 }
+  }
+}
+
+fn Model.alignment(self, id: Int, playing: Playing) -> Alignment {
+  show = @show else return :no_signal
+  plan = @plans[id]
+  position = plan.points.get(playing.next)?.offset else plan.cycle
+  for distance in 0..plan.cycle {
+    for error in [distance, -distance] {
+      if (show + playing.wait + error - position - plan.origin) % plan.cycle == 0 {
+        return if distance <= plan.tolerance { :in_step(error) } else { :out_of_step(error) }
+      }
+    }
+  }
+
+  panic("some alignment is within a cycle")
+}
+
+fn Model.status(self, id: Int) -> Status {
+  if @playing[id] is some(playing) { return :running(@alignment(id, playing)) }
+  if @is_queued(id) { :queued } else { :stopped }
+}
+
+fn Model.poll(edit self) -> Event? {
+  id = try @playing.find_where(playing => playing?.wait == 0)
+  playing = @playing[id] else panic("it was just found")
+  plan = @plans[id]
+  alignment = @alignment(id, playing)
+  is_end = playing.next == plan.points.size
+  if is_end and playing.successor is some(next) {
+    @playing[id] = none
+    @start(next, 0)
+    return Event { table: id, at: @now, kind: :switch(next), alignment, correction: 0 }
+  }
+
+  point = plan.points[min(playing.next, plan.points.size - 1)]
+  next = if is_end { 0 } else { playing.next + 1 }
+  written = (plan.points.get(next)?.offset else plan.cycle) - if is_end { 0 } else { point.offset }
+  error = match alignment {
+    :in_step(error) | :out_of_step(error) => error
+    :no_signal => 0
+  }
+
+  // After the cycle's end, a gap can only be shortened, by what could never have fitted before it.
+  var correction = 0
+  if is_end {
+    room_before = plan.cycle - point.offset - 1
+    while correction > error and room_before - correction < point.max_shorten { correction -= 1 }
+  } else {
+    while correction < error and correction < point.max_stretch { correction += 1 }
+    while correction > error and -correction < point.max_shorten and written + correction > 1 {
+      correction -= 1
+    }
+  }
+
+  @playing[id] = Playing { ..playing, next, wait: written + correction }
+  Event {
+    table: id,
+    at: @now,
+    kind: if is_end { :cycle_end } else { :point(playing.next) },
+    alignment,
+    correction,
+  }
+}
+
+fn random_plan(edit rng: Rng) -> Plan {
+  cycle = 1 + rng.below(24)
+  surely = rng.below(cycle)
+  offsets =
+    List.filled_by(cycle, offset => offset).filter(offset => offset == surely or rng.below(6) == 0)
+  var points = List<Point>()
+  for index, offset in offsets {
+    gap = (offsets.get(index + 1) else (cycle + offsets[0])) - offset
+    points.push(Point { offset, tasks: [], max_shorten: rng.below(gap), max_stretch: rng.below(6) })
+  }
+
+  Plan { cycle, points, tolerance: rng.below(3), origin: rng.below(100) }
+}
+
+// The model takes each event on its tick. The kernel only wakes at the end of the wait.
+fn wait_in_both(edit kernel: Kernel, edit model: Model, ticks: Int) {
+  var expected = List<Event>()
+  for tick in 0..=ticks {
+    if tick > 0 { model.tick() }
+    while model.poll() is some(event) { expected.push(event) }
+  }
+
+  expect events_until(edit kernel, model.now) == expected
+}
+
+fn act_in_both(edit kernel: Kernel, edit model: Model, edit rng: Rng) {
+  id = rng.below(table_count)
+  match rng.below(16) {
+    0..=1 => {
+      delay = rng.below(9)
+      if model.is_stopped(id) {
+        kernel.start(id, model.now + delay)
+        model.start(id, delay)
+      } else {
+        expect kernel.start(id, model.now + delay) fails :not_stopped(id)
+      }
+    }
+    2..=3 => {
+      kernel.stop(id)
+      model.stop(id)
+    }
+    4..=7 => queue_in_both(edit kernel, edit model, rng.below(table_count), id)
+    8..=9 => {
+      show = rng.below(500)
+      kernel.sync(model.now, show)
+      model.show = show
+      model.silent_for = 0
+    }
+    10 => {
+      kernel.drop_signal()
+      model.show = none
+    }
+    11 => expect kernel.poll(model.now) == model.poll()
+    else => wait_in_both(edit kernel, edit model, rng.below(30))
+  }
+}
+
+fn queue_in_both(edit kernel: Kernel, edit model: Model, next: Int, after: Int) {
+  playing = model.playing[after] else {
+    expect kernel.queue(next, after) fails :not_running(after)
+    return
+  }
+
+  if model.is_stopped(next) or playing.successor == next {
+    kernel.queue(next, after)
+    model.playing[after] = Playing { ..playing, successor: next }
+  } else {
+    expect kernel.queue(next, after) fails :not_stopped(next)
+  }
+}
+
+test "the kernel agrees with the model" (seed: Int) {
+  var rng = random.new(seed)
+  plans = List.filled_by(table_count, _ => random_plan(edit rng))
+  tables = plans.map(plan => Table.new(plan.cycle, plan.points, plan.tolerance, plan.origin))
+  var kernel = Kernel.new(tables, signal_timeout)
+  var model = Model { plans, playing: plans.map(_ => none) }
+  for _ in 0..300 {
+    act_in_both(edit kernel, edit model, edit rng)
+    alarms = model.playing.map(playing => playing.map(running => model.now + running.wait))
+    expect kernel.next_alarm() == alarms.filter_map(alarm => alarm).min()
+    for id in 0..table_count {
+      expect kernel.alarm(id) == alarms[id]
+      expect kernel.status(id, model.now) == model.status(id)
+    }
+  }
+}
