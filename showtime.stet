@@ -6,8 +6,10 @@
 
 pub module
 
-import ./alarms { Alarms }
-import ./signal { Reading, Signal }
+must only panic explicitly
+
+import ./alarms { Alarms, unset }
+import ./signal { Lead, Reading, Signal }
 import ./tables
 import ./ticks
 
@@ -55,14 +57,19 @@ Refusal is Shown {
   }
 }
 
+// An alarm is set at most one stretched gap after a time that the clock can read.
+type Due = Int where 0 <= it <= ticks.max_time + 2 * ticks.max_span
+
 // A running table is on its way to `stop`, and reaches it at `due`.
-type Run { stop: Size, due: Int, successor: TableId? = none }
+type Run { stop: Size, due: Due, successor: TableId? = none }
 
 // A queued table names the one whose successor it is.
 type State = stopped | queued(TableId) | running(Run)
 
 // How the run's next stop compares with a show clock that's `lead` ahead of the controller's.
-fn Run.alignment(self, table: Table, lead: Int?) -> Alignment {
+fn Run.alignment(self, table: Table, lead: Lead?) -> Alignment {
+  proved require @stop <= table.end_stop()
+
   show_time = @due + (lead else return :no_signal)
   error = table.error_at(@stop, show_time)
   if error.abs() <= table.tolerance { :in_step(error) } else { :out_of_step(error) }
@@ -74,6 +81,29 @@ pub type Kernel {
   alarms: Alarms,
   signal: Signal,
 }
+  claim @states.size == @tables.size and @tables.size <= @alarms.capacity()
+
+  // A running table has one alarm, for its next stop, and no other table has any.
+  claim every id in 0..@alarms.capacity() {
+    @alarms.time_of(id) == if @states.get(id) is some(:running(run)) { run.due } else { unset }
+  }
+
+  claim every id, state in @states {
+    if state is :running(run) { run.stop <= @tables[id].points.size }
+  }
+
+  // A running table and the one that's queued after it name each other.
+  claim every id, state in @states {
+    if state is :running(run) and run.successor is some(next) {
+      @states.get(next) is some(:queued(after)) and after == id
+    }
+  }
+
+  claim every id, state in @states {
+    if state is :queued(after) {
+      @states.get(after) is some(:running(run)) and run.successor == id
+    }
+  }
 
 // Makes a kernel whose tables are all stopped. The signal counts as lost when its latest reading is
 // more than `signal_timeout` old.
@@ -98,6 +128,8 @@ pub fn Kernel.start(edit self, id: TableId, at: Time) fails Refusal {
 }
 
 fn Kernel.begin(edit self, id: TableId, at: Time) {
+  proved require id < @tables.size and @states[id] is :stopped
+
   due = at + @tables[id].points[0].offset
   @states[id] = :running(Run { stop: 0, due })
   @alarms.set(id, due)
@@ -205,5 +237,8 @@ pub fn Kernel.poll(edit self, now: Time) -> Event? {
 
 // The tasks that one of this kernel's events activates. The end of a cycle has none.
 pub fn Kernel.tasks(self, event: Event) -> [Task] {
+  require event.table < @tables.size
+  require if event.kind is :point(index) { index < @tables[event.table].points.size }
+
   if event.kind is :point(index) { @tables[event.table].points[index].tasks } else { [] }
 }

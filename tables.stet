@@ -3,7 +3,7 @@
 // A table with n points has n + 1 stops: its points, and then the end of its cycle. A leg leads
 // from one stop to the next, so the gap after the last point is made of two legs.
 
-import ./ticks { Span, Time }
+import ./ticks { Estimate, Span, Time }
 
 // The user's number for a task.
 pub type Task = Int
@@ -89,7 +89,7 @@ internal fn Table.position(self, stop: Size) -> Span {
 
 // How early it is to reach a stop at this show time, or a negative number if it's late. The answer
 // is for the nearer alignment, and at exactly half a cycle the table counts as early.
-internal fn Table.error_at(self, stop: Size, show_time: Int) -> Int {
+internal fn Table.error_at(self, stop: Size, show_time: Estimate) -> Int {
   proved require stop <= @end_stop()
 
   early = (@origin + @position(stop) - show_time).floor_mod(@cycle)

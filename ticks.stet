@@ -7,6 +7,9 @@ pub const max_time = 4_000_000_000_000_000_000
 // That's 3 years of nanoseconds.
 pub const max_span = 100_000_000_000_000_000
 
+// An estimate of the show's time at an alarm, which may be outside what either clock can read.
+internal type Estimate = Int where -max_time <= it <= 2 * (max_time + max_span)
+
 // A reading of the controller's clock or of the show's.
 pub type Time = Int where 0 <= it <= max_time
 
