@@ -110,6 +110,9 @@ pub type Kernel {
 pub fn Kernel.new(take tables: List<Table>, signal_timeout: Int) -> Kernel {
   require signal_timeout >= 0
 
+  claim identical(result.tables, old tables) and result.states.all(state => state is :stopped)
+  claim result.signal == Signal { timeout: signal_timeout, latest: none }
+
   count = tables.size
   Kernel {
     tables,
@@ -122,6 +125,9 @@ pub fn Kernel.new(take tables: List<Table>, signal_timeout: Int) -> Kernel {
 // Starts a table whose first cycle begins at the given time on the controller's clock.
 pub fn Kernel.start(edit self, id: TableId, at: Time) fails Refusal {
   require id < @tables.size
+
+  claim succeeds == (old @states[id] is :stopped)
+  claim if succeeds { @begins_at(id, at) } else { identical(self, old self) }
 
   if @states[id] is not :stopped { fail :not_stopped(id) }
   @begin(id, at)
@@ -140,6 +146,13 @@ fn Kernel.begin(edit self, id: TableId, at: Time) {
 pub fn Kernel.aligned_start(self, id: TableId, now: Time) -> Int? {
   require id < @tables.size
 
+  claim (result is not none) == @has_signal(now)
+  claim if result is some(at) and @signal.latest is some(reading) {
+    now <= at < now + @tables[id].cycle
+      and (@tables[id].origin - (reading.show + at - reading.local)).floor_mod(@tables[id].cycle)
+        == 0
+  }
+
   show_time = now + try @signal.lead(now)
   now + (@tables[id].origin - show_time).floor_mod(@tables[id].cycle)
 }
@@ -148,6 +161,14 @@ pub fn Kernel.aligned_start(self, id: TableId, now: Time) -> Int? {
 // A table that was already queued there is stopped, unless it's the same one.
 pub fn Kernel.queue(edit self, next: TableId, after: TableId) fails Refusal {
   require next < @tables.size, after < @tables.size
+
+  claim succeeds
+    == ((old self).alarm(after) is not none
+      and (old @states[next] is :stopped or (old self).successor(after) == next))
+  claim if succeeds { @successor(after) == next } else { identical(self, old self) }
+  claim every id in 0..@tables.size {
+    @alarm(id) == (old self).alarm(id) and @next_stop(id) == (old self).next_stop(id)
+  }
 
   :running(run) = @states[after] else fail :not_running(after)
   if run.successor == next { return }
@@ -162,6 +183,13 @@ pub fn Kernel.queue(edit self, next: TableId, after: TableId) fails Refusal {
 pub fn Kernel.stop(edit self, id: TableId) {
   require id < @tables.size
 
+  claim @states[id] is :stopped
+  claim every other in 0..@tables.size {
+    other == id
+      or (@alarm(other) == (old self).alarm(other)
+        and @next_stop(other) == (old self).next_stop(other))
+  }
+
   match @states[id] {
     :stopped => {}
     :queued(after) => if edit @states[after] is :running(run) { run.successor = none }
@@ -174,14 +202,25 @@ pub fn Kernel.stop(edit self, id: TableId) {
 
 // Records that the show's clock read `show` when the controller's read `local`, in place of any
 // earlier reading. It moves no alarm: each gap is corrected as it begins.
-pub fn Kernel.sync(edit self, local: Time, show: Time) { @signal.latest = Reading { local, show } }
+pub fn Kernel.sync(edit self, local: Time, show: Time) {
+  claim @signal.latest == Reading { local, show } and @states == old @states
+
+  @signal.latest = Reading { local, show }
+}
 
 // Treats the signal as lost until the next reading, without waiting for the timeout.
-pub fn Kernel.drop_signal(edit self) { @signal.latest = none }
+pub fn Kernel.drop_signal(edit self) {
+  claim @signal.latest is none and @states == old @states
+
+  @signal.latest = none
+}
 
 // Whether a table is running, and if so how its pending alarm compares with show time.
 pub fn Kernel.status(self, id: TableId, now: Time) -> Status {
   require id < @tables.size
+
+  claim (result is :running(_)) == (@alarm(id) is not none)
+  claim if result is :running(alignment) { @is_accurate(id, now, alignment) }
 
   match @states[id] {
     :stopped => :stopped
@@ -192,6 +231,8 @@ pub fn Kernel.status(self, id: TableId, now: Time) -> Status {
 
 pub fn Kernel.is_in_step(self, id: TableId, now: Time) -> Bool {
   require id < @tables.size
+
+  claim if result { @has_signal(now) }
 
   @status(id, now) is :running(:in_step(_))
 }
@@ -204,11 +245,67 @@ pub fn Kernel.alarm(self, id: TableId) -> Int? {
 }
 
 // The earliest of the tables' alarms, for a controller that has a single timer.
-pub fn Kernel.next_alarm(self) -> Int? { @alarms.earliest()?.at }
+pub fn Kernel.next_alarm(self) -> Int? {
+  claim if result is not none {
+    any id in 0..@tables.size { @alarm(id) == result }
+  }
+
+  claim every id in 0..@tables.size {
+    if @alarm(id) is some(due) { result is some(earliest) and earliest <= due }
+  }
+
+  @alarms.earliest()?.at
+}
 
 // Returns the earliest event that's due by `now`, and moves its table on. Events that are due
 // together come in the order of their tables.
 pub fn Kernel.poll(edit self, now: Time) -> Event? {
+  claim never panics
+  claim terminates
+
+  spec before = old self
+
+  // It reports the earliest alarm if that's due, and otherwise does nothing.
+  claim (result is not none) == (before.next_alarm() is some(due) and due <= now)
+  claim if result is some(event) {
+    event.table < @tables.size
+      and before.alarm(event.table) == event.at
+      and before.next_alarm() == event.at
+  } else {
+    identical(self, before)
+  }
+
+  // The table takes one step, and hands over just when its cycle ends with another queued.
+  claim if result is some(event) {
+    stop = before.next_stop(event.table)
+    is_end = stop == @tables[event.table].points.size
+    successor = before.successor(event.table)
+    match event.kind {
+      :point(index) => not is_end
+        and stop == index
+        and @next_stop(event.table) == index + 1
+        and @successor(event.table) == successor
+      :cycle_end => is_end and successor is none and @next_stop(event.table) == 0
+      :switch(next) => is_end
+        and successor == next
+        and @states[event.table] is :stopped
+        and @begins_at(next, event.at)
+    }
+  }
+
+  claim if result is some(event) {
+    every id in 0..@tables.size {
+      id == event.table or event.kind == :switch(id) or @states[id] == before.states[id]
+    }
+  }
+
+  // A correction goes toward the nearer alignment and never past it. Without a signal it's 0.
+  claim if result is some(event) {
+    error = event.alignment.error() else 0
+    before.is_accurate(event.table, event.at, event.alignment)
+      and min(0, error) <= event.correction <= max(0, error)
+  }
+
   alarm = try @alarms.earliest()
   if alarm.at > now { return none }
   id = alarm.table
@@ -241,4 +338,40 @@ pub fn Kernel.tasks(self, event: Event) -> [Task] {
   require if event.kind is :point(index) { index < @tables[event.table].points.size }
 
   if event.kind is :point(index) { @tables[event.table].points[index].tasks } else { [] }
+}
+
+// The claims above are written in terms of these definitions.
+
+spec fn Kernel.run_of(self, id: Int) -> Run? {
+  if @states.get(id) is some(:running(run)) { run } else { none }
+}
+
+// The index of the point that a table reaches next, or its number of points for the cycle's end.
+internal spec fn Kernel.next_stop(self, id: Int) -> Int? { @run_of(id)?.stop }
+
+spec fn Kernel.successor(self, id: Int) -> Int? { try (try @run_of(id)).successor }
+
+// The table's next event is the first point of a cycle that begins at this time.
+spec fn Kernel.begins_at(self, id: Int, at: Int) -> Bool {
+  @run_of(id) is some(run) and run.stop == 0 and run.due == at + @tables[id].points[0].offset
+}
+
+spec fn Kernel.has_signal(self, now: Int) -> Bool {
+  @signal.latest is some(reading) and now <= reading.local + @signal.timeout
+}
+
+// This is how a running table's next stop compares with show time, going by the latest reading.
+spec fn Kernel.is_accurate(self, id: Int, now: Int, alignment: Alignment) -> Bool {
+  run = @run_of(id) else return false
+  if not @has_signal(now) { return alignment is :no_signal }
+  reading = @signal.latest else return false
+  table = @tables[id]
+  show_time = reading.show + run.due - reading.local
+  match alignment {
+    :in_step(error) =>
+      table.is_nearest_error(run.stop, show_time, error) and error.abs() <= table.tolerance
+    :out_of_step(error) =>
+      table.is_nearest_error(run.stop, show_time, error) and error.abs() > table.tolerance
+    :no_signal => false
+  }
 }

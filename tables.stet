@@ -92,6 +92,8 @@ internal fn Table.position(self, stop: Size) -> Span {
 internal fn Table.error_at(self, stop: Size, show_time: Estimate) -> Int {
   proved require stop <= @end_stop()
 
+  claim @is_nearest_error(stop, show_time, result)
+
   early = (@origin + @position(stop) - show_time).floor_mod(@cycle)
   if 2 * early > @cycle { early - @cycle } else { early }
 }
@@ -126,6 +128,12 @@ fn leg_after(cycle: Span, points: [Point], stop: Size) -> Leg {
   } else {
     Leg { length: points[0].offset, max_shorten: last.max_shorten - tail_shorten, max_stretch: 0 }
   }
+}
+
+// Reaching the stop `error` ticks later would align the table, and no smaller change would.
+internal spec fn Table.is_nearest_error(self, stop: Int, show_time: Int, error: Int) -> Bool {
+  position = @points.get(stop)?.offset else @cycle
+  -@cycle < 2 * error <= @cycle and (@origin + position - show_time - error).floor_mod(@cycle) == 0
 }
 
 // Every point is inside the cycle, and comes before the next even if its gap is fully shortened.
