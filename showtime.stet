@@ -81,6 +81,7 @@ pub type Kernel {
   alarms: Alarms,
   signal: Signal,
 }
+  claim every method { identical(@tables, old @tables) }
   claim @states.size == @tables.size and @tables.size <= @alarms.capacity()
 
   // A running table has one alarm, for its next stop, and no other table has any.
@@ -262,6 +263,8 @@ pub fn Kernel.next_alarm(self) -> Int? {
 pub fn Kernel.poll(edit self, now: Time) -> Event? {
   claim never panics
   claim terminates
+  claim never allocates
+  claim never frees
 
   spec before = old self
 
@@ -304,6 +307,17 @@ pub fn Kernel.poll(edit self, now: Time) -> Event? {
     error = event.alignment.error() else 0
     before.is_accurate(event.table, event.at, event.alignment)
       and min(0, error) <= event.correction <= max(0, error)
+  }
+
+  // A point takes up as much of the error as its limits allow, and leaves a tick before the next
+  // stop.
+  claim if result is some(event) and event.kind is :point(index) {
+    table = @tables[event.table]
+    point = table.points[index]
+    distance = (table.points.get(index + 1)?.offset else table.cycle) - point.offset
+    error = event.alignment.error() else 0
+    event.correction == max(min(error, point.max_stretch), max(-point.max_shorten, 1 - distance))
+      and @alarm(event.table) == event.at + distance + event.correction
   }
 
   alarm = try @alarms.earliest()

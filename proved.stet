@@ -1,0 +1,92 @@
+// Laws about several calls, each written as a function that makes them. This file is only here for
+// its proofs, and the package's users can't import it.
+
+import ./showtime { Event, Kernel, TableId, Time }
+
+pub type Call =
+  | poll(Time)
+  | sync(Time, Time)
+  | drop_signal
+  | start(TableId, Time)
+  | queue(TableId, TableId)
+  | stop(TableId)
+
+// Makes a call, and returns its event if it has one.
+fn perform(edit kernel: Kernel, call: Call) -> Event? {
+  match call {
+    :poll(now) => return kernel.poll(now)
+    :sync(local, show) => kernel.sync(local, show)
+    :drop_signal => kernel.drop_signal()
+    :start(id, at) => kernel.start(id, at) catch _ {}
+    :queue(next, after) => kernel.queue(next, after) catch _ {}
+    :stop(id) => kernel.stop(id)
+  }
+
+  none
+}
+
+// Polls a point, and then makes any calls at all until the point that follows it, in its own table
+// or in the one that takes over. Returns both, or none if the calls stop the table or run out.
+pub fn successive_points(edit kernel: Kernel, now: Time, calls: [Call]) -> (Event, Event)? {
+  claim if result is some((first, second)) {
+    first.kind is :point(from) and second.kind is :point(to) and {
+      table = kernel.tables[first.table]
+      point = table.points[from]
+      wraps = from + 1 == table.points.size
+      written = kernel.tables[second.table].points[to].offset
+        - point.offset
+        + if wraps { table.cycle } else { 0 }
+      actual = second.at - first.at
+
+      // No point is skipped or repeated, and the gap is within its limits and never vanishes.
+      (if wraps { to == 0 } else { to == from + 1 and second.table == first.table })
+        and written - point.max_shorten <= actual <= written + point.max_stretch
+        and actual > 0
+    }
+  }
+
+  first = try kernel.poll(now)
+  :point(from) = first.kind else return none
+  var id = first.table
+  for call in calls {
+    invariant identical(kernel.tables, old kernel.tables)
+    invariant is_in_gap(kernel, id, first, from)
+
+    if call == :stop(id) { return none }
+    event = perform(edit kernel, call) else continue
+    if event.table != id { continue }
+    match event.kind {
+      :point(_) => return (first, event)
+      :cycle_end => {}
+      :switch(next) => id = next
+    }
+  }
+
+  none
+}
+
+// Table `id` is partway through the gap that began with the event `first`, at point `from`.
+spec fn is_in_gap(kernel: Kernel, id: Size, first: Event, from: Size) -> Bool {
+  if id >= kernel.tables.size or first.table >= kernel.tables.size { return false }
+  table = kernel.tables[first.table]
+  point = table.points.get(from) else return false
+  due = kernel.alarm(id) else return false
+  waited = due - first.at
+  tail = table.cycle - point.offset
+  if table.points.get(from + 1) is some(next) {
+    id == first.table
+      and kernel.next_stop(id) == from + 1
+      and waited > 0
+      and -point.max_shorten <= waited - (next.offset - point.offset) <= point.max_stretch
+  } else if kernel.next_stop(id) == 0 {
+    waited > 0
+      and -point.max_shorten
+        <= waited - (tail + kernel.tables[id].points[0].offset)
+        <= point.max_stretch
+  } else {
+    id == first.table
+      and kernel.next_stop(id) == table.points.size
+      and waited > 0
+      and -point.max_shorten <= waited - tail <= point.max_stretch
+  }
+}
