@@ -320,6 +320,13 @@ pub fn Kernel.poll(edit self, now: Time) -> Event? {
       and @alarm(event.table) == event.at + distance + event.correction
   }
 
+  // The error shrinks by just the correction that was reported, so none is made twice or lost.
+  claim if result is some(event)
+      and event.kind is not :switch(_)
+      and event.alignment.error() is some(error) {
+    @status(event.table, event.at) is :running(next) and next.error() == error - event.correction
+  }
+
   alarm = try @alarms.earliest()
   if alarm.at > now { return none }
   id = alarm.table
@@ -337,11 +344,15 @@ pub fn Kernel.poll(edit self, now: Time) -> Event? {
   leg = table.leg(run.stop)
   correction = if alignment.error() is some(error) { leg.correction(error) } else { 0 }
 
+  proof if @signal.lead(run.due) is some(lead) {
+    tables.error_shrinks(table, run.stop, run.due + lead, correction)
+  }
+
   // The next alarm is measured from this one and not from `now`, so that waking late adds no drift.
   due = run.due + leg.length + correction
   kind: EventKind = if is_end { :cycle_end } else { :point(run.stop) }
   event = Event { table: id, at: run.due, kind, alignment, correction }
-  @states[id] = :running(Run { ..run, stop: if is_end { 0 } else { run.stop + 1 }, due })
+  @states[id] = :running(Run { ..run, stop: table.stop_after(run.stop), due })
   @alarms.set(id, due)
   event
 }

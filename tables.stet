@@ -73,6 +73,12 @@ pub fn Table.new(
 // The stop that stands for the end of the cycle.
 internal fn Table.end_stop(self) -> Size { @points.size }
 
+internal fn Table.stop_after(self, stop: Size) -> Size {
+  proved require stop <= @end_stop()
+
+  if stop == @end_stop() { 0 } else { stop + 1 }
+}
+
 // The leg that begins at a stop.
 internal fn Table.leg(self, stop: Size) -> Leg {
   proved require stop <= @end_stop()
@@ -142,4 +148,37 @@ spec fn is_playable(cycle: Int, points: [Point]) -> Bool {
     next = if index + 1 < points.size { points[index + 1].offset } else { cycle + points[0].offset }
     point.offset < cycle and point.offset < next - point.max_shorten
   }
+}
+
+// What a leg doesn't correct is the error at the next stop, so the direction never flips midway.
+internal proof fn error_shrinks(table: Table, stop: Size, show_time: Estimate, correction: Int) {
+  require stop <= table.end_stop()
+
+  spec error = table.error_at(stop, show_time)
+  spec arrival = show_time + table.leg(stop).length + correction
+
+  require min(0, error) <= correction <= max(0, error)
+
+  claim every remaining: Int {
+    if table.is_nearest_error(table.stop_after(stop), arrival, remaining) {
+      remaining == error - correction
+    }
+  } by {
+    if table.is_nearest_error(table.stop_after(stop), arrival, remaining) {
+      spec turns = if stop == table.end_stop() { 1 } else { 0 }
+      near_multiples(
+        table.origin + table.position(stop) - show_time - error,
+        table.origin + table.position(table.stop_after(stop)) - arrival - remaining,
+        table.cycle,
+        turns,
+      )
+    }
+  }
+}
+
+proof fn near_multiples(a: Int, b: Int, cycle: Int, turns: Int) {
+  require cycle > 0, a.floor_mod(cycle) == 0, b.floor_mod(cycle) == 0
+  require 0 <= turns <= 1, -cycle < a - b - turns * cycle < cycle
+
+  claim a - b == turns * cycle
 }
