@@ -61,9 +61,6 @@ internal fn Alarms.set(edit self, table: Size, at: Int) {
   while node > 1 {
     invariant 1 <= node < 2 * @width and @nodes.size == 2 * @width and @nodes[node] == winner
     invariant every other in 1..@width { other == node / 2 or holds_winner(@nodes, other) }
-    invariant every leaf in @width..2 * @width {
-      @nodes[leaf] == if leaf == @width + table { Alarm { at, table } } else { (old @nodes)[leaf] }
-    }
 
     is_right = node % 2
     rival = @nodes[node + 1 - 2 * is_right]
@@ -95,10 +92,7 @@ proof fn root_is_earliest(alarms: Alarms, node: Int) {
 
   claim alarms.nodes[1].at <= alarms.nodes[node].at
 
-  if node > 1 {
-    prove holds_winner(alarms.nodes, node / 2)
-    root_is_earliest(alarms, node / 2)
-  }
+  if node > 1 { root_is_earliest(alarms, node / 2) }
 }
 
 proof fn winner_is_a_leaf(alarms: Alarms, node: Int) {
@@ -110,7 +104,6 @@ proof fn winner_is_a_leaf(alarms: Alarms, node: Int) {
     or (winner.table < alarms.width and alarms.time_of(winner.table) == winner.at)
 
   if node < alarms.width {
-    prove holds_winner(alarms.nodes, node)
     winner_is_a_leaf(alarms, 2 * node)
     winner_is_a_leaf(alarms, 2 * node + 1)
   }

@@ -163,22 +163,5 @@ internal proof fn error_shrinks(table: Table, stop: Size, show_time: Estimate, c
     if table.is_nearest_error(table.stop_after(stop), arrival, remaining) {
       remaining == error - correction
     }
-  } by {
-    if table.is_nearest_error(table.stop_after(stop), arrival, remaining) {
-      spec turns = if stop == table.end_stop() { 1 } else { 0 }
-      near_multiples(
-        table.origin + table.position(stop) - show_time - error,
-        table.origin + table.position(table.stop_after(stop)) - arrival - remaining,
-        table.cycle,
-        turns,
-      )
-    }
   }
-}
-
-proof fn near_multiples(a: Int, b: Int, cycle: Int, turns: Int) {
-  require cycle > 0, a.floor_mod(cycle) == 0, b.floor_mod(cycle) == 0
-  require 0 <= turns <= 1, -cycle < a - b - turns * cycle < cycle
-
-  claim a - b == turns * cycle
 }
