@@ -13,6 +13,9 @@ pub type Call =
 
 // Makes a call, and returns its event if it has one.
 fn perform(edit kernel: Kernel, call: Call) -> Event? {
+  claim never allocates
+  claim never frees
+
   match call {
     :poll(now) => return kernel.poll(now)
     :sync(local, show) => kernel.sync(local, show)
