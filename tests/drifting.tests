@@ -1,0 +1,64 @@
+// Whole shows on a drifting clock, judged by the true show time and not by the kernel's estimate.
+
+import random
+import showtime { Kernel, Point, Table }
+import ./helpers { events_until, no_timeout, point }
+
+const cycle = 10_000
+const tolerance = 25
+
+// Parts per million that the show's clock gains on the controller's.
+type Drift = Int where -3000 <= it <= 3000
+
+fn dance() -> List<Point> {
+  [point(700, 40, 30), point(3000, 60, 50), point(9990, 30, 40)]
+}
+
+fn show_at(local: Int, head_start: Int, drift: Drift) -> Int {
+  head_start + local + local * drift / 1_000_000
+}
+
+// How far a point was from its place in the show, in either direction.
+fn true_error(index: Size, show_time: Int) -> Int {
+  late = (show_time - dance()[index].offset).floor_mod(cycle)
+  min(late, cycle - late)
+}
+
+test "a drifting controller locks on, rides out an outage and locks on again" (
+  drift: Drift,
+  head_start: u16,
+  seed: Int,
+) {
+  var rng = random.new(seed)
+  var kernel = Kernel.new([Table.new(cycle, dance(), tolerance)], 2000)
+  kernel.start(0, 0)
+  var now = 0, played = 0
+  while now < 160 * cycle {
+    // The controller wakes at uneven times, and so is often late.
+    now += 1 + rng.below(1000)
+    if not 70 * cycle <= now < 100 * cycle { kernel.sync(now, show_at(now, head_start, drift)) }
+    for event in events_until(edit kernel, now) {
+      :point(index) = event.kind else continue
+      expect index == played % 3
+      played += 1
+      if 60 * cycle <= event.at < 69 * cycle or event.at >= 115 * cycle {
+        expect event.alignment is :in_step(_)
+        expect true_error(index, show_at(event.at, head_start, drift)) <= tolerance
+      } else if 71 * cycle <= event.at < 99 * cycle {
+        expect event.alignment is :no_signal and event.correction == 0
+      }
+    }
+  }
+
+  expect played >= 3 * 158
+}
+
+test "every error is gone after the fewest whole cycles that the limits allow" {
+  error = each(-4999, -1301, -1300, -130, -1, 1, 120, 1200, 1201, 5000)
+  var kernel = Kernel.new([Table.new(cycle, dance())], no_timeout)
+  kernel.start(0, 0)
+  kernel.sync(0, cycle - error)
+  cycles = if error > 0 { error.ceil_div(30 + 50 + 40) } else { (-error).ceil_div(40 + 60 + 30) }
+  firsts = events_until(edit kernel, 50 * cycle).filter(event => event.kind == :point(0))
+  expect firsts.find_where(event => event.alignment == :in_step(0)) == cycles
+}
