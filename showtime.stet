@@ -82,6 +82,7 @@ pub type Kernel {
   signal: Signal,
 }
   claim every method { identical(@tables, old @tables) }
+  claim every method except [sync, drop_signal] { @signal == old @signal }
   claim @states.size == @tables.size and @tables.size <= @alarms.capacity()
 
   // A running table has one alarm, for its next stop, and no other table has any.
@@ -129,6 +130,7 @@ pub fn Kernel.start(edit self, id: TableId, at: Time) fails Refusal {
 
   claim succeeds == (old @states[id] is :stopped)
   claim if succeeds { @begins_at(id, at) } else { identical(self, old self) }
+  claim every other in 0..@tables.size { other == id or @states[other] == old @states[other] }
 
   if @states[id] is not :stopped { fail :not_stopped(id) }
   @begin(id, at)
@@ -168,7 +170,7 @@ pub fn Kernel.queue(edit self, next: TableId, after: TableId) fails Refusal {
       and (old @states[next] is :stopped or (old self).successor(after) == next))
   claim if succeeds { @successor(after) == next } else { identical(self, old self) }
   claim every id in 0..@tables.size {
-    @alarm(id) == (old self).alarm(id) and @next_stop(id) == (old self).next_stop(id)
+    @keeps_place(id, old self) and (id == after or @successor(id) == (old self).successor(id))
   }
 
   :running(run) = @states[after] else fail :not_running(after)
@@ -185,10 +187,10 @@ pub fn Kernel.stop(edit self, id: TableId) {
   require id < @tables.size
 
   claim @states[id] is :stopped
+  claim every other in 0..@tables.size { other == id or @keeps_place(other, old self) }
   claim every other in 0..@tables.size {
-    other == id
-      or (@alarm(other) == (old self).alarm(other)
-        and @next_stop(other) == (old self).next_stop(other))
+    successor = (old self).successor(other)
+    other == id or successor == id or @successor(other) == successor
   }
 
   match @states[id] {
@@ -320,6 +322,10 @@ pub fn Kernel.poll(edit self, now: Time) -> Event? {
       and @alarm(event.table) == event.at + distance + event.correction
   }
 
+  claim if result is some(event) and event.kind is :cycle_end {
+    @begins_at(event.table, event.at + event.correction)
+  }
+
   // The error shrinks by just the correction that was reported, so none is made twice or lost.
   claim if result is some(event)
       and event.kind is not :switch(_)
@@ -379,6 +385,11 @@ spec fn Kernel.successor(self, id: Int) -> Int? { try (try @run_of(id)).successo
 // The table's next event is the first point of a cycle that begins at this time.
 spec fn Kernel.begins_at(self, id: Int, at: Int) -> Bool {
   @run_of(id) is some(run) and run.stop == 0 and run.due == at + @tables[id].points[0].offset
+}
+
+// The table has the same next stop and alarm as it had before.
+spec fn Kernel.keeps_place(self, id: Int, before: Kernel) -> Bool {
+  @next_stop(id) == before.next_stop(id) and @run_of(id)?.due == before.run_of(id)?.due
 }
 
 spec fn Kernel.has_signal(self, now: Int) -> Bool {
