@@ -37,6 +37,12 @@ pub type EventKind = point(Size) | cycle_end | switch(TableId)
 pub type Alignment = in_step(Int) | out_of_step(Int) | no_signal
 
 pub fn Alignment.error(self) -> Int? {
+  claim if result is some(error) {
+    self == :in_step(error) or self == :out_of_step(error)
+  } else {
+    self is :no_signal
+  }
+
   match self {
     :in_step(error) | :out_of_step(error) => error
     :no_signal => none
