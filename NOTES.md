@@ -15,3 +15,16 @@ SPEC.md is a short brief. These are the choices that its owner may want to overr
 4. A queued table starts exactly when the current cycle ends.
 5. When the signal disappears, the tables keep running, and none says that it's in step.
 6. A running table has exactly one pending alarm, and nothing happens before its alarm.
+
+## Other rules
+- At exactly half a cycle from alignment, a table stretches.
+- An error within the tolerance is still corrected. The tolerance only decides what's reported.
+- A gap's correction is fixed as it begins, so a new reading never moves a pending alarm.
+- The latest call of `sync` is believed, even if the show has jumped or rewound. Readings aren't filtered.
+- An event is corrected if the reading hadn't expired when the event was due, however late it's polled.
+- The gap after a table's last point is stretched before the cycle's end. It's shortened there too, down to one tick, and the rest of its limit applies after the end.
+- The wait from a start or a switch to the first point is never corrected.
+- The end of a cycle has its own alarm. "The current cycle" is the one whose end `poll` hasn't yet reported, which for a table that's waiting to begin is its first.
+- A late poll reports every event that was missed, with the time that it was due. So does a start in the past.
+- Events that are due together come in the order of their tables, except that a switch comes before the new table's first point.
+- Only a stopped table can be started or queued, and only after a running one. Queuing a second table replaces the first, and stopping a table also stops the one that's queued after it.
