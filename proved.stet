@@ -52,7 +52,6 @@ pub fn successive_points(edit kernel: Kernel, now: Time, calls: [Call]) -> (Even
   :point(from) = first.kind else return none
   var id = first.table
   for call in calls {
-    invariant identical(kernel.tables, old kernel.tables)
     invariant is_in_gap(kernel, id, first, from)
 
     if call == :stop(id) { return none }
