@@ -328,9 +328,19 @@ pub fn Kernel.poll(edit self, now: Time) -> Event? {
       and @alarm(event.table) == event.at + distance + event.correction
   }
 
+  // The end of a cycle never stretches. It shortens by as much of the last gap's limit as didn't
+  // fit before the end.
   claim if result is some(event) and event.kind is :cycle_end {
-    @begins_at(event.table, event.at + event.correction)
+    table = @tables[event.table]
+    last = table.points[table.points.size - 1]
+    spare = max(0, last.max_shorten - (table.cycle - last.offset - 1))
+    error = event.alignment.error() else 0
+    event.correction == max(min(error, 0), -spare)
+      and @begins_at(event.table, event.at + event.correction)
   }
+
+  // A switch changes no wait, so it reports no correction.
+  claim if result is some(event) and event.kind is :switch(_) { event.correction == 0 }
 
   // The error shrinks by just the correction that was reported, so none is made twice or lost.
   claim if result is some(event)

@@ -1,4 +1,4 @@
-import showtime { Kernel, Refusal, Table }
+import showtime { Event, Kernel, Refusal, Table }
 import ./helpers { events_until, no_timeout, point, point_times }
 
 const walk = 0
@@ -42,6 +42,20 @@ test "the switch follows a corrected cycle, and the new table's first point keep
   kernel.sync(0, show)
   kernel.queue(wave, after: walk)
   expect events_until(edit kernel, end + 20).map(event => Int(event.at)) == [40, 95, end, end + 20]
+}
+
+test "a switch reports the error that's left, and no correction" {
+  var kernel = walking()
+  kernel.sync(0, 30)
+  kernel.queue(wave, after: walk)
+  _ = events_until(edit kernel, 95)
+  expect kernel.poll(96) == Event {
+    table: walk,
+    at: 96,
+    kind: :switch(wave),
+    alignment: :out_of_step(-26),
+    correction: 0,
+  }
 }
 
 test "the new table corrects around its own cycle" {
