@@ -228,8 +228,11 @@ pub fn Kernel.drop_signal(edit self) {
 pub fn Kernel.status(self, id: TableId, now: Time) -> Status {
   require id < @tables.size
 
-  claim (result is :running(_)) == (@alarm(id) is not none)
-  claim if result is :running(alignment) { @is_accurate(id, now, alignment) }
+  claim match result {
+    :stopped => @states[id] is :stopped
+    :queued => @states[id] is :queued(_)
+    :running(alignment) => @is_accurate(id, now, alignment)
+  }
 
   match @states[id] {
     :stopped => :stopped
@@ -241,7 +244,10 @@ pub fn Kernel.status(self, id: TableId, now: Time) -> Status {
 pub fn Kernel.is_in_step(self, id: TableId, now: Time) -> Bool {
   require id < @tables.size
 
-  claim if result { @has_signal(now) }
+  claim result == any error: Int { @is_accurate(id, now, :in_step(error)) }
+
+  // A table that's silent or has lost the signal is never called in step.
+  claim if result { @alarm(id) is not none and @has_signal(now) }
 
   @status(id, now) is :running(:in_step(_))
 }
@@ -249,6 +255,8 @@ pub fn Kernel.is_in_step(self, id: TableId, now: Time) -> Bool {
 // When a table's next event is due, or none if it isn't running.
 pub fn Kernel.alarm(self, id: TableId) -> Int? {
   require id < @tables.size
+
+  claim result == @run_of(id)?.due
 
   if @states[id] is :running(run) { run.due } else { none }
 }

@@ -193,6 +193,7 @@ test "the kernel agrees with the model" (seed: Int) {
     for id in 0..table_count {
       expect kernel.alarm(id) == alarms[id]
       expect kernel.status(id, model.now) == model.status(id)
+      expect kernel.is_in_step(id, model.now) == (model.status(id) is :running(:in_step(_)))
     }
   }
 }
