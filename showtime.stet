@@ -87,7 +87,9 @@ pub type Kernel {
   alarms: Alarms,
   signal: Signal,
 }
-  claim every method { identical(@tables, old @tables) }
+  claim every method {
+    identical(@tables, old @tables) and @signal.timeout == old @signal.timeout
+  }
   claim every method except [sync, drop_signal] { @signal == old @signal }
   claim @states.size == @tables.size and @tables.size <= @alarms.capacity()
 

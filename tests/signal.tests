@@ -39,6 +39,21 @@ test "a reading is good up to the timeout and no longer" {
   expect kernel.status(0, 201) == :running(:no_signal)
 }
 
+test "the timeout is the same after another reading, or a dropped signal" {
+  var kernel = started()
+  kernel.sync(0, 0)
+  if each(false, true) { kernel.drop_signal() }
+  kernel.sync(1000, 1000)
+  expect kernel.is_in_step(0, 1200) and not kernel.is_in_step(0, 1201)
+}
+
+test "an event is corrected if the reading was fresh when it was due, however late it's polled" {
+  var kernel = started()
+  kernel.sync(0, 70)
+  expect kernel.poll(9000)?.correction == 5
+  expect kernel.status(0, 9000) == :running(:no_signal)
+}
+
 test "without the signal a table keeps its written gaps, and corrects again when it returns" {
   var kernel = started()
   kernel.sync(0, 70)
