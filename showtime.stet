@@ -91,6 +91,16 @@ pub type Kernel {
     identical(@tables, old @tables) and @signal.timeout == old @signal.timeout
   }
   claim every method except [sync, drop_signal] { @signal == old @signal }
+
+  // No other call, even one that's added later, can move a running table or call off a switch.
+  claim every method except [poll, stop] {
+    every id in 0..@tables.size { (old self).run_of(id) is none or @keeps_place(id, old self) }
+  }
+
+  claim every method except [poll, stop, queue] {
+    every id in 0..@tables.size { @successor(id) == (old self).successor(id) }
+  }
+
   claim @states.size == @tables.size and @tables.size <= @alarms.capacity()
 
   // A running table has one alarm, for its next stop, and no other table has any.
@@ -198,7 +208,7 @@ pub fn Kernel.stop(edit self, id: TableId) {
   claim every other in 0..@tables.size { other == id or @keeps_place(other, old self) }
   claim every other in 0..@tables.size {
     successor = (old self).successor(other)
-    other == id or successor == id or @successor(other) == successor
+    @successor(other) == if other == id or successor == id { none } else { successor }
   }
 
   match @states[id] {
