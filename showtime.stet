@@ -146,7 +146,7 @@ pub fn Kernel.new(take tables: List<Table>, signal_timeout: Int) -> Kernel {
 pub fn Kernel.start(edit self, id: TableId, at: Time) fails Refusal {
   require id < @tables.size
 
-  claim succeeds == (old @states[id] is :stopped)
+  claim if old @states[id] is :stopped { succeeds } else { fails :not_stopped(id) }
   claim if succeeds { @begins_at(id, at) } else { identical(self, old self) }
   claim every other in 0..@tables.size { other == id or @states[other] == old @states[other] }
 
@@ -183,9 +183,14 @@ pub fn Kernel.aligned_start(self, id: TableId, now: Time) -> Int? {
 pub fn Kernel.queue(edit self, next: TableId, after: TableId) fails Refusal {
   require next < @tables.size, after < @tables.size
 
-  claim succeeds
-    == ((old self).alarm(after) is not none
-      and (old @states[next] is :stopped or (old self).successor(after) == next))
+  claim if (old self).alarm(after) is none {
+    fails :not_running(after)
+  } else if old @states[next] is :stopped or (old self).successor(after) == next {
+    succeeds
+  } else {
+    fails :not_stopped(next)
+  }
+
   claim if succeeds { @successor(after) == next } else { identical(self, old self) }
   claim every id in 0..@tables.size {
     @keeps_place(id, old self) and (id == after or @successor(id) == (old self).successor(id))

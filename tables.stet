@@ -56,6 +56,9 @@ pub fn Table.new(
   claim if succeeds { result.cycle == cycle and result.points == old points }
   claim if succeeds { result.tolerance == tolerance and result.origin == origin }
 
+  // A refusal is true of the point that it names.
+  claim if fails InvalidTable(reason) { is_at_fault(cycle, old points, reason) }
+
   if points.is_empty() { fail :no_points }
   for index, point in points {
     if point.offset >= cycle { fail :outside_cycle(index) }
@@ -147,6 +150,18 @@ spec fn is_playable(cycle: Int, points: [Point]) -> Bool {
   points.size > 0 and every index, point in points {
     next = if index + 1 < points.size { points[index + 1].offset } else { cycle + points[0].offset }
     point.offset < cycle and point.offset < next - point.max_shorten
+  }
+}
+
+spec fn is_at_fault(cycle: Int, points: [Point], reason: InvalidTable) -> Bool {
+  match reason {
+    :no_points => points.size == 0
+    :outside_cycle(index) => index < points.size and points[index].offset >= cycle
+    :out_of_order(index) =>
+      0 < index < points.size and points[index].offset <= points[index - 1].offset
+    :gap_could_vanish(index) => index < points.size
+      and points[index].offset + points[index].max_shorten
+        >= (points.get(index + 1)?.offset else (cycle + points[0].offset))
   }
 }
 
