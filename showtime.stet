@@ -409,6 +409,11 @@ pub fn Kernel.tasks(self, event: Event) -> [Task] {
   require event.table < @tables.size
   require if event.kind is :point(index) { index < @tables[event.table].points.size }
 
+  claim match event.kind {
+    :point(index) => result == @tables[event.table].points[index].tasks
+    :cycle_end | :switch(_) => result.is_empty()
+  }
+
   if event.kind is :point(index) { @tables[event.table].points[index].tasks } else { [] }
 }
 

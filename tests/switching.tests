@@ -44,12 +44,14 @@ test "the switch follows a corrected cycle, and the new table's first point keep
   expect events_until(edit kernel, end + 20).map(event => Int(event.at)) == [40, 95, end, end + 20]
 }
 
-test "a switch reports the error that's left, and no correction" {
+test "a switch reports the error that's left, and no tasks or correction" {
   var kernel = walking()
   kernel.sync(0, 30)
   kernel.queue(wave, after: walk)
   _ = events_until(edit kernel, 95)
-  expect kernel.poll(96) == Event {
+  event = kernel.poll(96) else panic("the cycle has ended")
+  expect kernel.tasks(event).is_empty()
+  expect event == Event {
     table: walk,
     at: 96,
     kind: :switch(wave),
