@@ -11,6 +11,7 @@ internal data Alarm { at: Int, table: Size } where at >= 0
 // the table with the lower number.
 internal type Alarms { width: Size, nodes: List<Alarm> }
   claim @width >= 1 and @nodes.size == 2 * @width
+  claim is_power_of_two(@width)
   claim every node in @width..2 * @width {
     @nodes[node].at == unset or @nodes[node].table == node - @width
   }
@@ -21,7 +22,12 @@ internal fn Alarms.new(table_count: Size) -> Alarms {
   claim every table in 0..result.capacity() { result.time_of(table) == unset }
 
   var width: Size = 1
-  while width < table_count { width *= 2 }
+  while width < table_count {
+    invariant is_power_of_two(width)
+
+    width *= 2
+  }
+
   Alarms { width, nodes: List.filled(2 * width, Alarm { at: unset, table: 0 }) }
 }
 
@@ -32,9 +38,14 @@ internal fn Alarms.earliest(self) -> Alarm? {
 
   claim every table in 0..@capacity() { @time_of(table) >= (result?.at else unset) }
 
+  // A tie goes to the table with the lower number.
+  claim if result is some(alarm) {
+    every table in 0..alarm.table { @time_of(table) > alarm.at }
+  }
+
   proof winner_is_a_leaf(self, 1)
-  prove every table in 0..@width { @nodes[1].at <= @time_of(table) } by {
-    root_is_earliest(self, @width + table)
+  prove every table in 0..@width { rings_first(@nodes[1], @nodes[@width + table]) } by {
+    root_is_earliest(self, @width, @width + table)
   }
 
   root = @nodes[1]
@@ -87,14 +98,6 @@ spec fn holds_winner(nodes: [Alarm], node: Int) -> Bool {
       }
 }
 
-proof fn root_is_earliest(alarms: Alarms, node: Int) {
-  require 1 <= node < alarms.nodes.size
-
-  claim alarms.nodes[1].at <= alarms.nodes[node].at
-
-  if node > 1 { root_is_earliest(alarms, node / 2) }
-}
-
 proof fn winner_is_a_leaf(alarms: Alarms, node: Int) {
   require 1 <= node < alarms.nodes.size
   decreases alarms.nodes.size - node
@@ -106,5 +109,50 @@ proof fn winner_is_a_leaf(alarms: Alarms, node: Int) {
   if node < alarms.width {
     winner_is_a_leaf(alarms, 2 * node)
     winner_is_a_leaf(alarms, 2 * node + 1)
+  }
+}
+
+spec fn is_power_of_two(n: Int) -> Bool {
+  n == 1 or (n > 1 and n % 2 == 0 and is_power_of_two(n / 2))
+}
+
+// The nodes from `first` up to twice that are one whole level of the tree.
+spec fn is_level(first: Int, width: Int) -> Bool {
+  decreases width - first
+
+  first >= 1 and (first == width or (first < width and is_level(2 * first, width)))
+}
+
+// `a` is `b`, or comes before it.
+spec fn rings_first(a: Alarm, b: Alarm) -> Bool {
+  b.at == unset or a.at < b.at or (a.at == b.at and a.table <= b.table)
+}
+
+// Along any level, the alarms that are set are in the order of their tables.
+proof fn level_is_in_order(alarms: Alarms, first: Int, left: Int, right: Int) {
+  require is_level(first, alarms.width), first <= left < right < 2 * first
+  decreases alarms.width - first
+
+  claim first <= alarms.width
+  claim alarms.nodes[left].at == unset
+    or alarms.nodes[right].at == unset
+    or alarms.nodes[left].table < alarms.nodes[right].table
+
+  if first < alarms.width {
+    level_is_in_order(alarms, 2 * first, 2 * left, 2 * right)
+    level_is_in_order(alarms, 2 * first, 2 * left, 2 * right + 1)
+    level_is_in_order(alarms, 2 * first, 2 * left + 1, 2 * right)
+    level_is_in_order(alarms, 2 * first, 2 * left + 1, 2 * right + 1)
+  }
+}
+
+proof fn root_is_earliest(alarms: Alarms, first: Int, node: Int) {
+  require is_power_of_two(first), is_level(first, alarms.width), first <= node < 2 * first
+
+  claim rings_first(alarms.nodes[1], alarms.nodes[node])
+
+  if first > 1 {
+    root_is_earliest(alarms, first / 2, node / 2)
+    level_is_in_order(alarms, first, node / 2 * 2, node / 2 * 2 + 1)
   }
 }

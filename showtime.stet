@@ -311,6 +311,11 @@ pub fn Kernel.poll(edit self, now: Time) -> Event? {
     identical(self, before)
   }
 
+  // No table with a lower number had an event due at the same time.
+  claim if result is some(event) {
+    every id in 0..event.table { before.alarm(id) != event.at }
+  }
+
   // The table takes one step, and hands over just when its cycle ends with another queued.
   claim if result is some(event) {
     stop = before.next_stop(event.table)
