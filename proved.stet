@@ -12,7 +12,15 @@ pub type Call =
   | stop(TableId)
 
 // Makes a call, and returns its event if it has one.
-fn perform(edit kernel: Kernel, call: Call) -> Event? {
+pub fn perform(edit kernel: Kernel, call: Call) -> Event? {
+  require match call {
+    :poll(_) | :sync(_, _) | :drop_signal => true
+    :start(id, _) | :stop(id) => id < kernel.tables.size
+    :queue(next, after) => next < kernel.tables.size and after < kernel.tables.size
+  }
+
+  claim never panics
+  claim terminates
   claim never allocates
   claim never frees
 
@@ -26,6 +34,23 @@ fn perform(edit kernel: Kernel, call: Call) -> Event? {
   }
 
   none
+}
+
+// Asks everything that can be asked about a table, and for the tasks of the next event.
+pub fn ask(edit kernel: Kernel, id: TableId, now: Time) {
+  require id < kernel.tables.size
+
+  claim never panics
+  claim terminates
+  claim never allocates
+  claim never frees
+
+  _ = kernel.alarm(id)
+  _ = kernel.next_alarm()
+  _ = kernel.aligned_start(id, now)
+  _ = kernel.status(id, now)
+  _ = kernel.is_in_step(id, now)
+  if kernel.poll(now) is some(event) { _ = kernel.tasks(event) }
 }
 
 // Polls a point, and then makes any calls at all until the point that follows it, in its own table
