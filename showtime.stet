@@ -8,7 +8,8 @@ pub module
 
 must only panic explicitly
 
-import ./alarms { Alarms, unset }
+import cost
+import ./alarms { Alarms, log2, unset }
 import ./signal { Lead, Reading, Signal }
 import ./tables
 import ./ticks
@@ -100,6 +101,10 @@ pub type Kernel {
   claim every method except [poll, stop, queue] {
     every id in 0..@tables.size { @successor(id) == (old self).successor(id) }
   }
+
+  // No call's work grows with the number of points, or faster than the logarithm of the tables'.
+  claim every method { cost.steps() <= 2 * log2(@tables.size) + 4 }
+  claim @alarms.height() <= log2(@tables.size) + 1
 
   claim @states.size == @tables.size and @tables.size <= @alarms.capacity()
 
