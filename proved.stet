@@ -53,6 +53,21 @@ pub fn ask(edit kernel: Kernel, id: TableId, now: Time) {
   if kernel.poll(now) is some(event) { _ = kernel.tasks(event) }
 }
 
+// The loop that a controller runs when it wakes. However late that is, and whatever the signal
+// says, it ends with nothing left overdue.
+pub fn catch_up(edit kernel: Kernel, now: Time) {
+  claim terminates
+  claim every id in 0..kernel.tables.size {
+    if kernel.alarm(id) is some(due) { due > now }
+  }
+
+  loop {
+    decreases kernel.backlog(now)
+
+    if kernel.poll(now) is none { return }
+  }
+}
+
 // Polls a point, and then makes any calls at all until the point that follows it, in its own table
 // or in the one that takes over. Returns both, or none if the calls stop the table or run out.
 pub fn successive_points(edit kernel: Kernel, now: Time, calls: [Call]) -> (Event, Event)? {

@@ -384,6 +384,15 @@ pub fn Kernel.poll(edit self, now: Time) -> Event? {
     @status(event.table, event.at) is :running(next) and next.error() == error - event.correction
   }
 
+  // Time never runs backward, and a controller that keeps polling catches up.
+  claim if result is some(event) {
+    every id in 0..@tables.size {
+      if @alarm(id) is some(due) { due >= event.at }
+    }
+  }
+
+  claim if result is not none { @backlog(now) < before.backlog(now) }
+
   alarm = try @alarms.earliest()
   if alarm.at > now { return none }
   id = alarm.table
@@ -446,6 +455,18 @@ spec fn Kernel.begins_at(self, id: Int, at: Int) -> Bool {
 // The table has the same next stop and alarm as it had before.
 spec fn Kernel.keeps_place(self, id: Int, before: Kernel) -> Bool {
   @next_stop(id) == before.next_stop(id) and @run_of(id)?.due == before.run_of(id)?.due
+}
+
+// At least as many as the events that polling could still report by `now`. A table has at most two
+// in a tick: the end of a cycle, and then its first point.
+internal spec fn Kernel.backlog(self, now: Time) -> Int {
+  claim result >= 0
+
+  @states.sum(state => match state {
+    :stopped => 0
+    :queued(_) => 2 * now + 1
+    :running(run) => max(0, 2 * (now - run.due) + if run.stop == 0 { 1 } else { 2 })
+  })
 }
 
 spec fn Kernel.has_signal(self, now: Int) -> Bool {

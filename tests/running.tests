@@ -1,4 +1,4 @@
-import showtime { Kernel, Point, Refusal, Table }
+import showtime { EventKind, Kernel, Point, Refusal, Table }
 import ./helpers { events_until, no_timeout, point, point_times }
 
 fn two_tables() -> Kernel {
@@ -31,6 +31,23 @@ test "a late poll reports all that was missed, in order and with no drift" {
   ]
 
   expect kernel.alarm(0) == 140 and kernel.alarm(1) == 160
+}
+
+test "a table that's always late and shortens its cycle to one tick still moves time on" {
+  var kernel = Kernel.new([Table.new(3, [point(1, 2)])], no_timeout)
+  kernel.start(0, 0)
+  for now in 1..20 {
+    // The show jumps before every poll, so that the next stop is always a tick late.
+    var kinds = List<EventKind>()
+    loop {
+      kernel.sync(now, if kinds.is_empty() and now > 1 { 1 } else { 2 })
+      event = kernel.poll(now) else break
+      kinds.push(event.kind)
+    }
+
+    expect kinds == if now == 1 { [:point(0)] } else { [:cycle_end, :point(0)] }
+    expect kernel.next_alarm() == now + 1
+  }
 }
 
 test "a point activates its tasks, and the end of a cycle activates none" {
