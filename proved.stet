@@ -107,6 +107,67 @@ pub fn successive_points(edit kernel: Kernel, now: Time, calls: [Call]) -> (Even
   none
 }
 
+// Like `successive_points`, for a gap that isn't disturbed by a switch or by news of the signal.
+pub fn steady_gap(edit kernel: Kernel, now: Time, calls: [Call]) -> (Event, Event)? {
+  claim if result is some((first, second)) {
+    first.kind is :point(from) and {
+      table = kernel.tables[first.table]
+      point = table.points[from]
+      next = table.points.get(from + 1)?.offset else (table.cycle + table.points[0].offset)
+      change = second.at - first.at - (next - point.offset)
+      match (first.alignment.error(), second.alignment.error()) {
+        // The whole gap takes all of the error that its limits allow, and the rest is left.
+        (some(error), some(rest)) => change
+            == max(-point.max_shorten, min(error, point.max_stretch))
+          and rest == error - change
+        // Without a signal, it has its written length.
+        (none, rest) => change == 0 and rest is none
+        // The reading expired partway, which can only leave some of the correction unmade.
+        (some(error), none) => min(0, error) <= change <= max(0, error)
+      }
+    }
+  }
+
+  first = try kernel.poll(now)
+  :point(from) = first.kind else return none
+  for call in calls {
+    invariant is_in_gap(kernel, first.table, first, from)
+    invariant is_on_course(kernel, first, from)
+
+    if call is :sync(_, _) | :drop_signal or call == :stop(first.table) { return none }
+    event = perform(edit kernel, call) else continue
+    if event.table != first.table { continue }
+    match event.kind {
+      :point(_) => return (first, event)
+      :cycle_end => {}
+      :switch(_) => return none
+    }
+  }
+
+  none
+}
+
+// The table has made all of the gap's correction that fits before its next stop.
+spec fn is_on_course(kernel: Kernel, first: Event, from: Size) -> Bool {
+  if first.table >= kernel.tables.size { return false }
+  table = kernel.tables[first.table]
+  point = table.points.get(from) else return false
+  due = kernel.alarm(first.table) else return false
+  stop = kernel.next_stop(first.table) else return false
+  position = if stop == 0 {
+    table.cycle + table.points[0].offset
+  } else {
+    table.points.get(stop)?.offset else table.cycle
+  }
+
+  written = position - point.offset
+  change = due - first.at - written
+  error = first.alignment.error() else return change == 0 and not kernel.has_signal(first.at)
+  if not kernel.has_signal(due) { return min(0, error) <= change <= max(0, error) }
+  change == max(max(-point.max_shorten, 1 - written), min(error, point.max_stretch))
+    and kernel.is_off_by(first.table, error - change)
+}
+
 // Table `id` is partway through the gap that began with the event `first`, at point `from`.
 spec fn is_in_gap(kernel: Kernel, id: Size, first: Event, from: Size) -> Bool {
   if id >= kernel.tables.size or first.table >= kernel.tables.size { return false }

@@ -469,22 +469,24 @@ internal spec fn Kernel.backlog(self, now: Time) -> Int {
   })
 }
 
-spec fn Kernel.has_signal(self, now: Int) -> Bool {
+internal spec fn Kernel.has_signal(self, now: Int) -> Bool {
   @signal.latest is some(reading) and now <= reading.local + @signal.timeout
 }
 
-// This is how a running table's next stop compares with show time, going by the latest reading.
-spec fn Kernel.is_accurate(self, id: Int, now: Int, alignment: Alignment) -> Bool {
+// This is the error at a running table's next stop, going by the latest reading.
+internal spec fn Kernel.is_off_by(self, id: Int, error: Int) -> Bool {
   run = @run_of(id) else return false
-  if not @has_signal(now) { return alignment is :no_signal }
   reading = @signal.latest else return false
-  table = @tables[id]
-  show_time = reading.show + run.due - reading.local
+  @tables[id].is_nearest_error(run.stop, reading.show + run.due - reading.local, error)
+}
+
+// This is how a running table's next stop compares with show time, if the reading is fresh.
+spec fn Kernel.is_accurate(self, id: Int, now: Int, alignment: Alignment) -> Bool {
+  if @run_of(id) is none { return false }
+  if not @has_signal(now) { return alignment is :no_signal }
   match alignment {
-    :in_step(error) =>
-      table.is_nearest_error(run.stop, show_time, error) and error.abs() <= table.tolerance
-    :out_of_step(error) =>
-      table.is_nearest_error(run.stop, show_time, error) and error.abs() > table.tolerance
+    :in_step(error) => @is_off_by(id, error) and error.abs() <= @tables[id].tolerance
+    :out_of_step(error) => @is_off_by(id, error) and error.abs() > @tables[id].tolerance
     :no_signal => false
   }
 }

@@ -141,6 +141,8 @@ fn leg_after(cycle: Span, points: [Point], stop: Size) -> Leg {
 
 // Reaching the stop `error` ticks later would align the table, and no smaller change would.
 internal spec fn Table.is_nearest_error(self, stop: Int, show_time: Int, error: Int) -> Bool {
+  opaque
+
   position = @points.get(stop)?.offset else @cycle
   -@cycle < 2 * error <= @cycle and (@origin + position - show_time - error).floor_mod(@cycle) == 0
 }
@@ -162,6 +164,15 @@ spec fn is_at_fault(cycle: Int, points: [Point], reason: InvalidTable) -> Bool {
     :gap_could_vanish(index) => index < points.size
       and points[index].offset + points[index].max_shorten
         >= (points.get(index + 1)?.offset else (cycle + points[0].offset))
+  }
+}
+
+proof fn nearest_error_is_unique(table: Table, stop: Int, show_time: Int, a: Int, b: Int) {
+  about table.is_nearest_error(stop, show_time, a), table.is_nearest_error(stop, show_time, b)
+
+  claim if table.is_nearest_error(stop, show_time, a)
+      and table.is_nearest_error(stop, show_time, b) {
+    a == b
   }
 }
 

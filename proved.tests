@@ -1,0 +1,37 @@
+// The laws about gaps would also hold if they never returned a gap, so these show that they do.
+
+import ./showtime { Point, Table }
+
+// Table 0 is 30 ticks late, and its next event is its last point, at 95. Ten ticks can come out of
+// the gap after that, and only four of them before the cycle's end.
+fn before_last_point(signal_timeout: Int) -> Kernel {
+  last = Point { offset: 95, tasks: [], max_shorten: 10, max_stretch: 7 }
+  other = Table.new(50, [Point { offset: 20, tasks: [] }])
+  var kernel =
+    Kernel.new([Table.new(100, [Point { offset: 40, tasks: [] }, last]), other], signal_timeout)
+  kernel.start(0, 0)
+  kernel.sync(0, 30)
+  _ = kernel.poll(40)
+  kernel
+}
+
+fn length(gap: (Event, Event)?) -> Int? { gap.map(((first, second)) => second.at - first.at) }
+
+test "a gap is followed across a cycle's end, a new reading or a switch" {
+  (call, expected) = each(
+    (Call.start(1, 90), 35),
+    (Call.sync(95, 65), 41),
+    (Call.drop_signal, 41),
+    (Call.queue(1, 0), 21),
+  )
+
+  var kernel = before_last_point(1000)
+  calls = [call, :poll(200), :poll(200), :poll(200)]
+  expect length(successive_points(edit kernel, 95, calls)) == expected
+}
+
+test "a steady gap uses its whole limit, or as much as the reading lasted for" {
+  (signal_timeout, expected) = each((1000, 35), (96, 35), (95, 41), (94, 45))
+  var kernel = before_last_point(signal_timeout)
+  expect length(steady_gap(edit kernel, 95, [:poll(200), :poll(200)])) == expected
+}
