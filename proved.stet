@@ -68,6 +68,18 @@ pub fn catch_up(edit kernel: Kernel, now: Time) {
   }
 }
 
+// A table that starts when `aligned_start` says has no error to correct.
+pub fn starts_in_step(edit kernel: Kernel, id: TableId, now: Time) -> Bool {
+  require id < kernel.tables.size and kernel.status(id, now) is :stopped
+
+  claim succeeds and result
+
+  at = kernel.aligned_start(id, now) else return true
+  time = Time.of(at) else return true  // The clock ends before then.
+  kernel.start(id, time)
+  kernel.status(id, now) == :running(:in_step(0))
+}
+
 // Polls a point, and then makes any calls at all until the point that follows it, in its own table
 // or in the one that takes over. Returns both, or none if the calls stop the table or run out.
 pub fn successive_points(edit kernel: Kernel, now: Time, calls: [Call]) -> (Event, Event)? {
