@@ -67,6 +67,13 @@ fn Model.status(self, id: Int) -> Status {
   if @is_queued(id) { :queued } else { :stopped }
 }
 
+fn Model.aligned_start(self, id: Int) -> Int? {
+  show = try @show
+  var wait = 0
+  while (show + wait - @plans[id].origin) % @plans[id].cycle != 0 { wait += 1 }
+  @now + wait
+}
+
 fn Model.poll(edit self) -> Event? {
   id = try @playing.find_where(playing => playing?.wait == 0)
   playing = @playing[id] else panic("it was just found")
@@ -153,9 +160,12 @@ fn act_in_both(edit kernel: Kernel, edit model: Model, edit rng: Rng) {
     4..=7 => queue_in_both(edit kernel, edit model, rng.below(table_count), id)
     8..=9 => {
       show = rng.below(500)
-      kernel.sync(model.now, show)
-      model.show = show
-      model.silent_for = 0
+
+      // Some readings arrive late, when they're older than the last one or have already expired.
+      age = if rng.below(3) == 0 { min(rng.below(signal_timeout + 10), model.now) } else { 0 }
+      kernel.sync(model.now - age, show)
+      model.show = if age > signal_timeout { none } else { show + age }
+      model.silent_for = age
     }
     10 => {
       kernel.drop_signal()
@@ -192,6 +202,7 @@ test "the kernel agrees with the model" (seed: Int) {
     expect kernel.next_alarm() == alarms.filter_map(alarm => alarm).min()
     for id in 0..table_count {
       expect kernel.alarm(id) == alarms[id]
+      expect kernel.aligned_start(id, model.now) == model.aligned_start(id)
       expect kernel.status(id, model.now) == model.status(id)
       expect kernel.is_in_step(id, model.now) == (model.status(id) is :running(:in_step(_)))
     }
