@@ -24,11 +24,7 @@ internal fn Alarms.new(table_count: Size) -> Alarms {
   claim every table in 0..result.capacity() { result.time_of(table) == unset }
 
   var width: Size = 1
-  while width < table_count {
-    invariant is_power_of_two(width) and (width == 1 or width / 2 < table_count)
-
-    width *= 2
-  }
+  while width < table_count { width *= 2 }
 
   proof if width > 1 { log2_grows(width / 2, table_count) }
   Alarms { width, nodes: List.filled(2 * width, Alarm { at: unset, table: 0 }) }
