@@ -22,8 +22,10 @@ SPEC.md is a short brief. These are the choices that its owner may want to overr
 - A gap's correction is fixed as it begins, so a new reading never moves a pending alarm.
 - The latest call of `sync` is believed, even if the show has jumped or rewound. Readings aren't filtered.
 - An event is corrected if the reading hadn't expired when the event was due, however late it's polled.
+- A reading also applies to times before it was taken. So one whose local time is wrongly in the future stays fresh until a timeout after that, unless it's replaced or dropped.
 - The gap after a table's last point is stretched before the cycle's end. It's shortened there too, down to one tick, and the rest of its limit applies after the end.
 - The wait from a start or a switch to the first point is never corrected.
+- A `switch` event has the old table's alignment, and a correction of 0.
 - The end of a cycle has its own alarm. "The current cycle" is the one whose end `poll` hasn't yet reported, which for a table that's waiting to begin is its first.
 - A late poll reports every event that was missed, with the time that it was due. So does a start in the past.
 - Events that are due together come in the order of their tables, except that a switch comes before the new table's first point.

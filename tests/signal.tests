@@ -54,6 +54,14 @@ test "an event is corrected if the reading was fresh when it was due, however la
   expect kernel.status(0, 9000) == :running(:no_signal)
 }
 
+test "a reading also applies to times before it was taken" {
+  var kernel = started()
+  kernel.sync(5000, 5003)
+  expect kernel.status(0, 0) == :running(:out_of_step(-3))
+  expect kernel.poll(5000)?.correction == -3
+  expect kernel.is_in_step(0, 5200) and not kernel.is_in_step(0, 5201)
+}
+
 test "without the signal a table keeps its written gaps, and corrects again when it returns" {
   var kernel = started()
   kernel.sync(0, 70)
