@@ -56,20 +56,40 @@ demo/main.stet adds a drifting clock, a lost signal and a switch of tables. To r
 An error is positive when the table is early. Both clocks count the same ticks, of a length that you choose, from 0 to 4 × 10^18, so widen a hardware counter that wraps. A cycle can be up to 10^17 ticks. A time outside its range, or an id that the kernel doesn't have, is the caller's bug and panics. NOTES.md has the finer rules.
 
 ## What's proved
-- Whatever calls come in between, short of stopping the table, each point is followed by the next one in its table, or after the last by the first of the next cycle. The gap between them is within its limits and at least a tick long. That includes the gap across a switch.
-- A correction goes toward the nearer alignment, as the latest reading shows it, and never past it. The error then shrinks by just the amount that was reported.
+**Points and gaps**
+- A table that's started reaches its first point at that point's offset. Whatever calls come in between, short of stopping the table, each point is then followed by the next one in its table, or after the last by the first of the next cycle. The gap between them is within its limits and at least a tick long. That includes the gap across a switch.
+- A point activates just the tasks that it lists. The end of a cycle and a switch activate none.
 - A queued table's cycle begins at the very time that the current one ends, unless it's replaced or one of the two is stopped.
-- Without a fresh reading, tables run on with no corrections, and none is reported in step. With one, an event or a status says `in_step` exactly when its error is within the tolerance.
-- A running table has one alarm. `poll` reports the earliest exactly when it's due, and never panics.
-- A table is refused exactly when it has no points, they're out of order or outside its cycle, or a gap could be shortened to nothing.
-- Polls and commands don't use the heap, and no sum overflows.
 
-These are about the times that events are due. How promptly they're polled is up to the controller.
+**Corrections**
+- A correction goes toward the nearer alignment, as the latest reading shows it, and never past it. The wait that follows changes, and the error shrinks, by just the amount that was reported. A switch changes no wait, and reports 0.
+- While one reading stays fresh and the table isn't switched, each gap takes as much of the error as its limit allows. That includes the gap across a cycle's end.
+- A table that starts when `aligned_start` says has no error, going by the same reading.
+
+**The signal, and what's reported**
+- A reading is fresh until it's older than the timeout that the kernel was made with, or is replaced or dropped. No call changes that timeout.
+- Without a fresh reading, tables run on with no corrections, and none is reported in step. With one, an event, `status` and `is_in_step` say that a running table is in step exactly when its error is within the tolerance. An event is judged at the time that it was due.
+- `status` says `stopped`, `queued` or `running` exactly when the table is.
+
+**Alarms**
+- A running table has one alarm, which only its own event or stopping it can change. `poll` reports the earliest exactly when it's due, and of those that tie, the one whose table has the lowest id.
+- `poll` never sets an alarm earlier than the event that it reports. Polling until there's no event always ends, with nothing left overdue.
+
+**Refusals and resources**
+- A table is refused exactly when it has no points, they're out of order or outside its cycle, or a gap could be shortened to nothing. `start` and `queue` are refused exactly as NOTES.md says, and then change nothing. Every refusal gives a reason that's true.
+- Given valid arguments, every call on a kernel returns, with no panic and no use of the heap, and no sum overflows. A poll or a command takes at most 2 log2(tables) + 4 steps, where a step is about one pass of a loop.
+
+## Where the proofs stop
+- They're about the times that events are due, and about show time as the latest reading gives it. Whether that reading is right, and how promptly events are polled, is up to the controller.
+- Valid arguments are checked at run time, with a panic: ids, times and spans in range, a timeout that isn't negative, and an event whose table and point exist for `tasks`.
+- An alarm can fall after the last time that the clock can read, and then can't be polled.
+- The heap isn't checked again in an importer's build or in JavaScript, and steps aren't a limit on time. `Table.new` and `Kernel.new` do allocate.
+- The rules about several calls, and those about panics and the heap, are in proved.stet. They cover the calls that it makes, so a new call has to be added there.
 
 ## What's only tested
-- The order of events that are due together, the tasks that an event lists, and which reason a refusal gives.
 - That a table with a drifting clock locks on and stays in step, which needs limits and a tolerance that cover the drift over a gap.
-- The whole kernel is also compared with a tick-by-tick model, over random tables and commands.
+- The wording of refusals, which fault is named when a table has several, and the demo.
+- The whole kernel is also compared with a tick-by-tick model, over random tables, commands and readings.
 
 ## Speed
 `poll` takes time in proportion to the logarithm of the number of tables, and `sync` takes constant time. On one core of a Xeon server, bench/main.stet measures about 20 ns an event for one table, 30 to 50 ns for 64 tables or for a million points, and 200 to 300 ns for 10,000 tables.

@@ -102,7 +102,7 @@ pub type Kernel {
     every id in 0..@tables.size { @successor(id) == (old self).successor(id) }
   }
 
-  // No call's work grows with the number of points, or faster than the logarithm of the tables'.
+  // A poll or a command has time to set two alarms, and not to search the tables or points.
   claim every method { cost.steps() <= 2 * log2(@tables.size) + 4 }
   claim @alarms.height() <= log2(@tables.size) + 1
 
