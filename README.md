@@ -77,17 +77,18 @@ An error is positive when the table is early. Both clocks count the same ticks, 
 
 **Refusals and resources**
 - A table is refused exactly when it has no points, they're out of order or outside its cycle, or a gap could be shortened to nothing. `start` and `queue` are refused exactly as NOTES.md says, and then change nothing. Every refusal gives a reason that's true.
-- Given valid arguments, every call on a kernel returns, with no panic and no use of the heap, and no sum overflows. A poll or a command takes at most 2 log2(tables) + 4 steps, where a step is about one pass of a loop.
+- Given valid arguments, every call on a kernel returns, with no panic and no use of the heap, and no sum overflows.
 
 ## Where the proofs stop
 - They're about the times that events are due, and about show time as the latest reading gives it. Whether that reading is right, and how promptly events are polled, is up to the controller.
 - Valid arguments are checked at run time, with a panic: ids, times and spans in range, a timeout that isn't negative, and an event whose table and point exist for `tasks`.
 - An alarm can fall after the last time that the clock can read, and then can't be polled.
-- The heap isn't checked again in an importer's build or in JavaScript, and steps aren't a limit on time. `Table.new` and `Kernel.new` do allocate.
+- The heap isn't checked again in an importer's build or in JavaScript. `Table.new` and `Kernel.new` do allocate.
 - The rules about several calls, and those about panics and the heap, are in proved.stet. They cover the calls that it makes, so a new call has to be added there.
 
 ## What's only tested
 - That a table with a drifting clock locks on and stays in step, which needs limits and a tolerance that cover the drift over a gap.
+- That `poll` stays quick with 100,000 tables. No limit on a call's time is proved.
 - The wording of refusals, which fault is named when a table has several, and the demo.
 - The whole kernel is also compared with a tick-by-tick model, over random tables, commands and readings.
 

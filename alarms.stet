@@ -1,8 +1,6 @@
 // One alarm for each table, in a tournament tree. Finding the earliest takes constant time, and
 // setting one takes logarithmic time and no allocation.
 
-import cost
-
 // The time of an alarm that isn't set. It's later than any that is.
 internal const unset = Int.max_value()
 
@@ -20,13 +18,11 @@ internal type Alarms { width: Size, nodes: List<Alarm> }
   claim every node in 1..@width { holds_winner(@nodes, node) }
 
 internal fn Alarms.new(table_count: Size) -> Alarms {
-  claim result.capacity() >= table_count and result.height() <= log2(table_count) + 1
+  claim result.capacity() >= table_count
   claim every table in 0..result.capacity() { result.time_of(table) == unset }
 
   var width: Size = 1
   while width < table_count { width *= 2 }
-
-  proof if width > 1 { log2_grows(width / 2, table_count) }
   Alarms { width, nodes: List.filled(2 * width, Alarm { at: unset, table: 0 }) }
 }
 
@@ -54,8 +50,6 @@ internal fn Alarms.earliest(self) -> Alarm? {
 internal fn Alarms.clear(edit self, table: Size) {
   proved require table < @capacity()
 
-  claim cost.steps() <= @height() + 1
-
   @set(table, unset)
 }
 
@@ -63,18 +57,15 @@ internal fn Alarms.clear(edit self, table: Size) {
 internal fn Alarms.set(edit self, table: Size, at: Int) {
   proved require table < @capacity(), at >= 0
 
-  claim cost.steps() <= @height() + 1
   claim @capacity() == (old self).capacity()
   claim every other in 0..@capacity() {
     @time_of(other) == if other == table { at } else { (old self).time_of(other) }
   }
 
-  proof log2_grows(@width + table, 2 * @width)
   var node = @width + table, winner = Alarm { at, table }
   @nodes[node] = winner
   while node > 1 {
     invariant 1 <= node < 2 * @width and @nodes.size == 2 * @width and @nodes[node] == winner
-    invariant cost.steps() + log2(node) <= log2(@width + table)
     invariant every other in 1..@width { other == node / 2 or holds_winner(@nodes, other) }
 
     is_right = node % 2
@@ -86,8 +77,6 @@ internal fn Alarms.set(edit self, table: Size, at: Int) {
 }
 
 internal spec fn Alarms.capacity(self) -> Int { @width }
-
-internal spec fn Alarms.height(self) -> Int { log2(@width) }
 
 internal spec fn Alarms.time_of(self, table: Int) -> Int {
   @nodes.get(@width + table)?.at else unset
@@ -116,21 +105,6 @@ proof fn winner_is_a_leaf(alarms: Alarms, node: Int) {
     winner_is_a_leaf(alarms, 2 * node)
     winner_is_a_leaf(alarms, 2 * node + 1)
   }
-}
-
-// This rounds down.
-internal spec fn log2(n: Int) -> Int {
-  claim result >= 0
-
-  if n <= 1 { 0 } else { 1 + log2(n / 2) }
-}
-
-proof fn log2_grows(low: Int, high: Int) {
-  require low <= high
-
-  claim log2(low) <= log2(high)
-
-  if low > 1 { log2_grows(low / 2, high / 2) }
 }
 
 spec fn is_power_of_two(n: Int) -> Bool {

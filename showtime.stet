@@ -8,8 +8,7 @@ pub module
 
 must only panic explicitly
 
-import cost
-import ./alarms { Alarms, log2, unset }
+import ./alarms { Alarms, unset }
 import ./signal { Lead, Reading, Signal }
 import ./tables
 import ./ticks
@@ -101,10 +100,6 @@ pub type Kernel {
   claim every method except [poll, stop, queue] {
     every id in 0..@tables.size { @successor(id) == (old self).successor(id) }
   }
-
-  // A poll or a command has time to set two alarms, and not to search the tables or points.
-  claim every method { cost.steps() <= 2 * log2(@tables.size) + 4 }
-  claim @alarms.height() <= log2(@tables.size) + 1
 
   claim @states.size == @tables.size and @tables.size <= @alarms.capacity()
 

@@ -76,6 +76,20 @@ test "a stopped table falls silent, and starts again from its first point" {
   expect point_times(edit kernel, 599) == [510, 540]
 }
 
+// A poll that looked at every table would run out of time here.
+test "a hundred thousand tables play in order of time, and then of their ids" {
+  count = 100_000
+  var kernel = Kernel.new(List.filled(count, Table.new(100, [point(0)])), no_timeout)
+  for id in reverse 0..count { kernel.start(id, id % 7) }
+  for at in 0..7 {
+    for id in at..count by 7 {
+      expect kernel.poll(99) is some(event) and event.table == id and event.at == at
+    }
+  }
+
+  expect kernel.poll(99) is none
+}
+
 test "a kernel with no tables has nothing to do" {
   var kernel = Kernel.new([], no_timeout)
   expect kernel.next_alarm() is none and kernel.poll(9) is none
