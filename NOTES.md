@@ -29,4 +29,4 @@ SPEC.md is a short brief. These are the choices that its owner may want to overr
 - The end of a cycle has its own alarm. "The current cycle" is the one whose end `poll` hasn't yet reported, which for a table that's waiting to begin is its first.
 - A late poll reports every event that was missed, with the time that it was due. So does a start in the past.
 - Events that are due together come in the order of their tables, except that a switch comes before the new table's first point.
-- Only a stopped table can be started or queued, and only after a running one. Queuing a second table replaces the first, and stopping a table also stops the one that's queued after it.
+- Only a stopped table can be started or queued, and only after a running one. Queuing the same one there again changes nothing, queuing a second table replaces the first, and stopping a table also stops the one that's queued after it.
