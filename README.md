@@ -77,7 +77,7 @@ An error is positive when the table is early. Both clocks count the same ticks, 
 
 **Refusals and resources**
 - A table is refused exactly when it has no points, they're out of order or outside its cycle, or a gap could be shortened to nothing. `start` and `queue` are refused exactly as NOTES.md says, and then change nothing. Every refusal gives a reason that's true.
-- Given valid arguments, every call on a kernel returns, with no panic and no use of the heap, and no sum overflows.
+- Given valid arguments, `Table.new`, `Kernel.new` and every call on a kernel return, with no panic, and no sum overflows. No call on a kernel uses the heap.
 
 ## Where the proofs stop
 - They're about the times that events are due, and about show time as the latest reading gives it. Whether that reading is right, and how promptly events are polled, is up to the controller.

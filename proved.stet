@@ -1,7 +1,7 @@
 // Laws about several calls, each written as a function that makes them. This file is only here for
 // its proofs, and the package's users can't import it.
 
-import ./showtime { Event, Kernel, TableId, Time }
+import ./showtime { Event, Kernel, Point, Span, Table, TableId, Time }
 
 pub type Call =
   | poll(Time)
@@ -10,6 +10,24 @@ pub type Call =
   | start(TableId, Time)
   | queue(TableId, TableId)
   | stop(TableId)
+
+// Any table is either made or refused, however many points it has.
+pub fn make_table(cycle: Span, points: [Point], tolerance: Span, origin: Time) -> Table {
+  claim never panics
+  claim terminates
+
+  Table.new(cycle, points, tolerance, origin)
+}
+
+// Any number of tables make a kernel, with any timeout that isn't negative.
+pub fn make_kernel(tables: [Table], signal_timeout: Int) -> Kernel {
+  require signal_timeout >= 0
+
+  claim never panics
+  claim terminates
+
+  Kernel.new(tables, signal_timeout)
+}
 
 // Makes a call, and returns its event if it has one.
 pub fn perform(edit kernel: Kernel, call: Call) -> Event? {

@@ -1,7 +1,5 @@
 // The laws about gaps would also hold if they never returned a gap, so these show that they do.
 
-import ./showtime { Point, Table }
-
 // Table 0 is 30 ticks late, and its next event is its last point, at 95. Ten ticks can come out of
 // the gap after that, and only four of them before the cycle's end.
 fn before_last_point(signal_timeout: Int) -> Kernel {
