@@ -71,6 +71,19 @@ pub fn ask(edit kernel: Kernel, id: TableId, now: Time) {
   if kernel.poll(now) is some(event) { _ = kernel.tasks(event) }
 }
 
+// An event can be kept, and asked for its tasks whatever has become of its table since.
+pub fn ask_for_tasks(kernel: Kernel, event: Event) {
+  require event.table < kernel.tables.size
+  require if event.kind is :point(index) { index < kernel.tables[event.table].points.size }
+
+  claim never panics
+  claim terminates
+  claim never allocates
+  claim never frees
+
+  _ = kernel.tasks(event)
+}
+
 // The loop that a controller runs when it wakes. However late that is, and whatever the signal
 // says, it ends with nothing left overdue.
 pub fn catch_up(edit kernel: Kernel, now: Time) {
