@@ -42,7 +42,7 @@ demo/main.stet adds a drifting clock, a lost signal and a switch of tables. To r
 ## Calls
 | Call | What it does |
 |-|-|
-| `Table.new(cycle, points, tolerance, origin)` | Checks a table. It's aligned when its cycles begin a whole number of cycles from `origin` in show time, and in step within `tolerance` of that. Both are 0 if left out. |
+| `Table.new(cycle, points, tolerance, origin)` | Checks a table. It's aligned when its cycles begin a whole number of cycles from `origin` in show time, and in step within `tolerance` of that. Both are 0 if left out, and so are a point's limits. |
 | `Kernel.new(tables, signal_timeout)` | Makes a kernel with every table stopped. A reading is used until it's older than the timeout. |
 | `start(id, at)`, `stop(id)` | Begins a stopped table's first cycle at a local time, or stops a table at once. |
 | `aligned_start(id, now)` | The next time at which a table could start already in step, or none without a signal. |
@@ -89,7 +89,7 @@ An error is positive when the table is early. Both clocks count the same ticks, 
 ## What's only tested
 - That a table with a drifting clock locks on and stays in step, which needs limits and a tolerance that cover the drift over a gap.
 - That `poll` stays quick with 100,000 tables. No limit on a call's time is proved.
-- The wording of refusals, which fault is named when a table has several, and the demo.
+- What's 0 if it's left out, how large a time or a cycle can be, the wording of refusals, which fault is named when a table has several, and the demo.
 - The whole kernel is also compared with a tick-by-tick model, over random tables, commands and readings.
 
 ## Speed

@@ -47,6 +47,13 @@ test "a table that can't go the nearer way doesn't go the long way around" {
   expect point_times(edit kernel, 300) == [0, 100, 200, 300]
 }
 
+test "a limit or a tolerance that's left out is 0" {
+  (show, error) = each((1, -1), (99, 1))
+  var kernel = started(100, [Point { offset: 0, tasks: [] }], show)
+  expect point_times(edit kernel, 200) == [0, 100, 200]
+  expect kernel.status(0, 200) == :running(:out_of_step(error))
+}
+
 test "cycles are counted from the table's origin, even before the show reaches it" {
   var kernel = started(100, [point(0, 9, 9)], 27, origin: each(30, 130, 90_030))
   expect point_times(edit kernel, 250) == [0, 103, 203]
