@@ -19,7 +19,7 @@ SPEC.md is a short brief. These are the choices that its owner may want to overr
 ## Other rules
 - At exactly half a cycle from alignment, a table stretches.
 - An error within the tolerance is still corrected. The tolerance only decides what's reported.
-- A gap's correction is fixed as it begins, so a new reading never moves a pending alarm.
+- A wait's correction is fixed as it begins, so a new reading never moves a pending alarm. The gap across a cycle's end is two waits, so a reading that comes during the first can change the second.
 - The latest call of `sync` is believed, even if the show has jumped or rewound. Readings aren't filtered.
 - An event is corrected if the reading hadn't expired when the event was due, however late it's polled.
 - A reading also applies to times before it was taken. So one whose local time is wrongly in the future stays fresh until a timeout after that, unless it's replaced or dropped.

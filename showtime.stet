@@ -227,7 +227,7 @@ pub fn Kernel.stop(edit self, id: TableId) {
 }
 
 // Records that the show's clock read `show` when the controller's read `local`, in place of any
-// earlier reading. It moves no alarm: each gap is corrected as it begins.
+// earlier reading. It moves no alarm: each wait is corrected as it begins.
 pub fn Kernel.sync(edit self, local: Time, show: Time) {
   claim @signal.latest == Reading { local, show } and @states == old @states
 

@@ -65,6 +65,14 @@ test "the gap that crosses the end of the cycle can be shortened on both sides o
     == [(40, 0), (95, -4), (96, -6), (130, 0)]
 }
 
+test "a new reading can shorten what's left of the gap across the cycle's end" {
+  var kernel = started(100, [point(40), point(95, 10, 7)], 70)
+  expect events_until(edit kernel, 95).map(event => event.correction) == [0, 7]
+  kernel.sync(96, 126)
+  expect events_until(edit kernel, 150).map(event => (Int(event.at), event.correction))
+    == [(107, -6), (141, 0)]
+}
+
 test "a reading moves no alarm, and a correction under way isn't made twice" {
   var kernel = started(100, two_points(), 97)
   expect kernel.poll(0)?.correction == 3
