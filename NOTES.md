@@ -21,7 +21,7 @@ SPEC.md is a short brief. These are the choices that its owner may want to overr
 - An error within the tolerance is still corrected. The tolerance only decides what's reported.
 - A wait's correction is fixed as it begins, so a new reading never moves a pending alarm. The gap across a cycle's end is two waits, so a reading that comes during the first can change the second.
 - The latest call of `sync` is believed, even if the show has jumped or rewound. Readings aren't filtered.
-- An event is corrected if the reading hadn't expired when the event was due, however late it's polled.
+- An event is judged by the reading that's held when it's polled. It's corrected if that hadn't expired when the event was due, however late the poll is.
 - A reading also applies to times before it was taken. So one whose local time is wrongly in the future stays fresh until a timeout after that, unless it's replaced or dropped.
 - The gap after a table's last point is stretched before the cycle's end. It's shortened there too, down to one tick, and the rest of its limit applies after the end.
 - The wait from a start or a switch to the first point is never corrected.

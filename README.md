@@ -67,8 +67,8 @@ An error is positive when the table is early. Both clocks count the same ticks, 
 - A table that starts when `aligned_start` says has no error, going by the same reading.
 
 **The signal, and what's reported**
-- A reading is fresh until it's older than the timeout that the kernel was made with, or is replaced or dropped. No call changes that timeout.
-- Without a fresh reading, tables run on with no corrections, and none is reported in step. With one, an event, `status` and `is_in_step` say that a running table is in step exactly when its error is within the tolerance. An event is judged at the time that it was due.
+- A reading is fresh until it's older than the timeout that the kernel was made with, or is replaced or dropped. No call changes that timeout. A reading also counts as fresh at every time before it was taken.
+- Without a fresh reading, tables run on with no corrections, and none is reported in step. With one, an event, `status` and `is_in_step` say that a running table is in step exactly when its error is within the tolerance. An event is judged at the time that it was due, by the reading that's held when it's polled. So an event from an outage can be reported in step, if it's only polled after the signal has returned.
 - `status` says `stopped`, `queued` or `running` exactly when the table is.
 
 **Alarms**

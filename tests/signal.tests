@@ -62,6 +62,26 @@ test "a reading also applies to times before it was taken" {
   expect kernel.is_in_step(0, 5200) and not kernel.is_in_step(0, 5201)
 }
 
+test "an event from an outage is in step if it's polled after the signal has returned" {
+  var kernel = started()
+  kernel.sync(0, 0)
+  _ = events_until(edit kernel, 300)
+  has_returned = each(false, true)
+  if has_returned { kernel.sync(700, 700) }
+  event = kernel.poll(700) else panic("the cycle has ended")
+  expect event.at == 400
+  expect event.alignment == if has_returned { :in_step(0) } else { :no_signal }
+}
+
+test "an event isn't corrected if its reading was dropped, or replaced by an expired one" {
+  var kernel = started()
+  _ = events_until(edit kernel, 999)
+  kernel.sync(999, 970)
+  if each(false, true) { kernel.drop_signal() } else { kernel.sync(500, 470) }
+  expect events_until(edit kernel, 1050).map(event => (event.alignment, event.correction))
+    == [(:no_signal, 0), (:no_signal, 0)]
+}
+
 test "without the signal a table keeps its written gaps, and corrects again when it returns" {
   var kernel = started()
   kernel.sync(0, 70)
