@@ -36,6 +36,15 @@ test "a table that's queued after the cycle's end was reported waits for the nex
   expect point_times(edit kernel, 220) == [140, 195, 200]
 }
 
+test "a table that's queued while a cycle's end is overdue takes over at that end" {
+  var kernel = walking()
+  _ = events_until(edit kernel, 99)
+
+  // The controller next wakes at 210, and queues before it polls.
+  kernel.queue(bow, after: walk)
+  expect point_times(edit kernel, 210) == [100, 150, 200]
+}
+
 test "the switch follows a corrected cycle, and the new table's first point keeps its offset" {
   (show, end) = each((30, 96), (70, 107))
   var kernel = walking()
