@@ -111,6 +111,23 @@ pub fn starts_in_step(edit kernel: Kernel, id: TableId, now: Time) -> Bool {
   kernel.status(id, now) == :running(:in_step(0))
 }
 
+// A reading that's dated more than the timeout after `now` is no better than none. Each call that's
+// given `now` answers as it would if the signal had been dropped, and leaves the same alarm.
+pub fn ignores_reading(kernel: Kernel, local: Time, show: Time, id: TableId, now: Time) -> Bool {
+  require id < kernel.tables.size
+
+  claim if local - now > kernel.signal_timeout() { result }
+
+  var misled = copy kernel, silent = copy kernel
+  misled.sync(local, show)
+  silent.drop_signal()
+  misled.status(id, now) == silent.status(id, now)
+    and misled.is_in_step(id, now) == silent.is_in_step(id, now)
+    and misled.aligned_start(id, now) == silent.aligned_start(id, now)
+    and misled.poll(now) == silent.poll(now)
+    and misled.alarm(id) == silent.alarm(id)
+}
+
 // Polls a point, and then makes any calls at all until the point that follows it, in its own table
 // or in the one that takes over. Returns both, or none if the calls stop the table or run out.
 pub fn successive_points(edit kernel: Kernel, now: Time, calls: [Call]) -> (Event, Event)? {
@@ -152,6 +169,13 @@ pub fn successive_points(edit kernel: Kernel, now: Time, calls: [Call]) -> (Even
 
 // Like `successive_points`, for a gap that isn't disturbed by a switch or by news of the signal.
 pub fn steady_gap(edit kernel: Kernel, now: Time, calls: [Call]) -> (Event, Event)? {
+  // It's news too if the reading is too far ahead for some of the polls, and not for others.
+  proved require every call in calls {
+    if call is :poll(later) {
+      kernel.is_reading_too_far_ahead(later) == kernel.is_reading_too_far_ahead(now)
+    }
+  }
+
   claim if result is some((first, second)) {
     first.kind is :point(from) and {
       table = kernel.tables[first.table]
@@ -175,7 +199,7 @@ pub fn steady_gap(edit kernel: Kernel, now: Time, calls: [Call]) -> (Event, Even
   :point(from) = first.kind else return none
   for call in calls {
     invariant is_in_gap(kernel, first.table, first, from)
-    invariant is_on_course(kernel, first, from)
+    invariant is_on_course(kernel, first, from, now)
 
     if call is :sync(_, _) | :drop_signal or call == :stop(first.table) { return none }
     event = perform(edit kernel, call) else continue
@@ -191,7 +215,7 @@ pub fn steady_gap(edit kernel: Kernel, now: Time, calls: [Call]) -> (Event, Even
 }
 
 // The table has made all of the gap's correction that fits before its next stop.
-spec fn is_on_course(kernel: Kernel, first: Event, from: Size) -> Bool {
+spec fn is_on_course(kernel: Kernel, first: Event, from: Size, now: Time) -> Bool {
   if first.table >= kernel.tables.size { return false }
   table = kernel.tables[first.table]
   point = table.points.get(from) else return false
@@ -205,8 +229,8 @@ spec fn is_on_course(kernel: Kernel, first: Event, from: Size) -> Bool {
 
   written = position - point.offset
   change = due - first.at - written
-  error = first.alignment.error() else return change == 0 and not kernel.has_signal(first.at)
-  if not kernel.has_signal(due) { return min(0, error) <= change <= max(0, error) }
+  error = first.alignment.error() else return change == 0 and not kernel.has_signal(first.at, now)
+  if not kernel.has_signal(due, now) { return min(0, error) <= change <= max(0, error) }
   change == max(max(-point.max_shorten, 1 - written), min(error, point.max_stretch))
     and kernel.is_off_by(first.table, error - change)
 }

@@ -167,7 +167,7 @@ fn Kernel.begin(edit self, id: TableId, at: Time) {
 pub fn Kernel.aligned_start(self, id: TableId, now: Time) -> Int? {
   require id < @tables.size
 
-  claim (result is not none) == @has_signal(now)
+  claim (result is not none) == @has_signal(now, now)
   claim if result is some(at) and @signal.latest is some(reading) {
     now <= at < now + @tables[id].cycle
       and (@tables[id].origin - (reading.show + at - reading.local)).floor_mod(@tables[id].cycle)
@@ -248,7 +248,7 @@ pub fn Kernel.status(self, id: TableId, now: Time) -> Status {
   claim match result {
     :stopped => @states[id] is :stopped
     :queued => @states[id] is :queued(_)
-    :running(alignment) => @is_accurate(id, now, alignment)
+    :running(alignment) => @is_accurate(id, now, now, alignment)
   }
 
   match @states[id] {
@@ -261,10 +261,10 @@ pub fn Kernel.status(self, id: TableId, now: Time) -> Status {
 pub fn Kernel.is_in_step(self, id: TableId, now: Time) -> Bool {
   require id < @tables.size
 
-  claim result == any error: Int { @is_accurate(id, now, :in_step(error)) }
+  claim result == any error: Int { @is_accurate(id, now, now, :in_step(error)) }
 
   // A table that's silent or has lost the signal is never called in step.
-  claim if result { @alarm(id) is not none and @has_signal(now) }
+  claim if result { @alarm(id) is not none and @has_signal(now, now) }
 
   @status(id, now) is :running(:in_step(_))
 }
@@ -343,7 +343,7 @@ pub fn Kernel.poll(edit self, now: Time) -> Event? {
   // A correction goes toward the nearer alignment and never past it. Without a signal it's 0.
   claim if result is some(event) {
     error = event.alignment.error() else 0
-    before.is_accurate(event.table, event.at, event.alignment)
+    before.is_accurate(event.table, event.at, now, event.alignment)
       and min(0, error) <= event.correction <= max(0, error)
   }
 
@@ -376,7 +376,7 @@ pub fn Kernel.poll(edit self, now: Time) -> Event? {
   claim if result is some(event)
       and event.kind is not :switch(_)
       and event.alignment.error() is some(error) {
-    @status(event.table, event.at) is :running(next) and next.error() == error - event.correction
+    @is_off_by(event.table, error - event.correction)
   }
 
   // Time never runs backward, and a controller that keeps polling catches up.
@@ -464,9 +464,18 @@ internal spec fn Kernel.backlog(self, now: Time) -> Int {
   })
 }
 
-internal spec fn Kernel.has_signal(self, now: Int) -> Bool {
-  @signal.latest is some(reading) and now <= reading.local + @signal.timeout
+// There's a reading that hadn't expired at `at`, and that a call which is given `now` may use.
+internal spec fn Kernel.has_signal(self, at: Int, now: Int) -> Bool {
+  @signal.latest is some(reading)
+    and at <= reading.local + @signal.timeout
+    and not @is_reading_too_far_ahead(now)
 }
+
+internal spec fn Kernel.is_reading_too_far_ahead(self, now: Int) -> Bool {
+  @signal.latest is some(reading) and reading.local > now + @signal.timeout
+}
+
+internal spec fn Kernel.signal_timeout(self) -> Int { @signal.timeout }
 
 // This is the error at a running table's next stop, going by the latest reading.
 internal spec fn Kernel.is_off_by(self, id: Int, error: Int) -> Bool {
@@ -476,9 +485,9 @@ internal spec fn Kernel.is_off_by(self, id: Int, error: Int) -> Bool {
 }
 
 // This is how a running table's next stop compares with show time, if the reading is fresh.
-spec fn Kernel.is_accurate(self, id: Int, now: Int, alignment: Alignment) -> Bool {
+spec fn Kernel.is_accurate(self, id: Int, at: Int, now: Int, alignment: Alignment) -> Bool {
   if @run_of(id) is none { return false }
-  if not @has_signal(now) { return alignment is :no_signal }
+  if not @has_signal(at, now) { return alignment is :no_signal }
   match alignment {
     :in_step(error) => @is_off_by(id, error) and error.abs() <= @tables[id].tolerance
     :out_of_step(error) => @is_off_by(id, error) and error.abs() > @tables[id].tolerance

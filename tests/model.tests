@@ -13,6 +13,7 @@ data Plan { cycle: Int, points: List<Point>, tolerance: Int, origin: Int }
 // `next` is the index of a point, or the number of points for the end of the cycle.
 data Playing { next: Int, wait: Int, successor: Int? = none }
 
+// `silent_for` is the age of the latest reading, which is negative if it's dated in the future.
 data Model {
   plans: List<Plan>,
   playing: List<Playing?>,
@@ -47,8 +48,13 @@ fn Model.tick(edit self) {
   }
 }
 
-fn Model.alignment(self, id: Int, playing: Playing) -> Alignment {
-  show = @show else return :no_signal
+// The show's time now, as it's known to a call that won't be made for another `delay` ticks.
+fn Model.known_show(self, delay: Int = 0) -> Int? {
+  if @silent_for + delay < -signal_timeout { none } else { @show }
+}
+
+fn Model.alignment(self, id: Int, playing: Playing, delay: Int = 0) -> Alignment {
+  show = @known_show(delay) else return :no_signal
   plan = @plans[id]
   position = plan.points.get(playing.next)?.offset else plan.cycle
   for distance in 0..plan.cycle {
@@ -68,17 +74,17 @@ fn Model.status(self, id: Int) -> Status {
 }
 
 fn Model.aligned_start(self, id: Int) -> Int? {
-  show = try @show
+  show = try @known_show()
   var wait = 0
   while (show + wait - @plans[id].origin) % @plans[id].cycle != 0 { wait += 1 }
   @now + wait
 }
 
-fn Model.poll(edit self) -> Event? {
+fn Model.poll(edit self, delay: Int = 0) -> Event? {
   id = try @playing.find_where(playing => playing?.wait == 0)
   playing = @playing[id] else panic("it was just found")
   plan = @plans[id]
-  alignment = @alignment(id, playing)
+  alignment = @alignment(id, playing, delay)
   is_end = playing.next == plan.points.size
   if is_end and playing.successor is some(next) {
     @playing[id] = none
@@ -135,7 +141,7 @@ fn wait_in_both(edit kernel: Kernel, edit model: Model, ticks: Int) {
   var expected = List<Event>()
   for tick in 0..=ticks {
     if tick > 0 { model.tick() }
-    while model.poll() is some(event) { expected.push(event) }
+    while model.poll(delay: ticks - tick) is some(event) { expected.push(event) }
   }
 
   expect events_until(edit kernel, model.now) == expected
@@ -162,7 +168,13 @@ fn act_in_both(edit kernel: Kernel, edit model: Model, edit rng: Rng) {
       show = rng.below(500)
 
       // Some readings arrive late, when they're older than the last one or have already expired.
-      age = if rng.below(3) == 0 { min(rng.below(signal_timeout + 10), model.now) } else { 0 }
+      // Others are dated in the future, by more or less than the timeout.
+      age = match rng.below(3) {
+        0 => min(rng.below(signal_timeout + 10), model.now)
+        1 => -rng.below(3 * signal_timeout)
+        else => 0
+      }
+
       kernel.sync(model.now - age, show)
       model.show = if age > signal_timeout { none } else { show + age }
       model.silent_for = age
