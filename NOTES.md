@@ -7,7 +7,6 @@ SPEC.md is a short brief. These are the choices that its owner may want to overr
 - **How is an error spread?** Each gap takes as much as its limit allows, until none is left. The limits alone say how gentle that is.
 - **What if the nearer direction isn't allowed?** A table that is late and may not shorten any gap stays late. It never goes the long way around.
 - **What happens to an error that's left when the signal disappears?** It is no longer corrected. Gaps go back to their written lengths, and the drift isn't extrapolated.
-- **Should a reading count long before it was taken?** It does, so that a late poll can use it. But one whose local time is wrongly in the future then stays fresh until a timeout after that, unless it's replaced or dropped, and tables say that they're in step all through an outage, against rule 5. The alternative is to use a reading only within a timeout on either side of it. Events that are polled later than that would then go uncorrected.
 - **Should an older reading replace a newer one?** It does. So one that's delivered after it has expired puts out a good signal until the next reading. The alternative is to keep the reading with the later local time, but then nothing but `drop_signal` could replace one that's wrongly in the future.
 - **Is a table in step as soon as its next event will be?** It is, since `status` and `is_in_step` judge the pending alarm. They say yes just after a point that was 30 ticks late, if its gap takes up all 30, and even while that alarm is long overdue. The alternative is to ask that the last event was in step too, and that none is overdue.
 - **Which cycle is the current one when the controller is behind?** The one whose end hasn't been polled. A controller that wakes late, and queues before it polls, gets a switch in the past, and the new table's missed points all at once. Polling first avoids that. The alternative is for `queue` to take the time.
@@ -20,13 +19,14 @@ SPEC.md is a short brief. These are the choices that its owner may want to overr
 4. A queued table starts exactly when the current cycle ends.
 5. When the signal disappears, the tables keep running, and none says that it's in step.
 6. A running table has exactly one pending alarm, and nothing happens before its alarm.
+7. No call corrects a gap, or says that a table is in step, by a reading that's dated more than the timeout after the time that the call was given.
 
 ## Other rules
 - At exactly half a cycle from alignment, a table stretches.
 - An error within the tolerance is still corrected. The tolerance only decides what's reported.
 - A wait's correction is fixed as it begins, so a new reading never moves a pending alarm. The gap across a cycle's end is two waits, so a reading that comes during the first can change the second.
 - The latest call of `sync` is believed, even if the show has jumped or rewound. Readings aren't filtered.
-- An event is judged by the reading that's held when it's polled. It's corrected if that hadn't expired when the event was due, however late the poll is.
+- An event is judged by the reading that's held when it's polled. It's corrected if that hadn't expired when the event was due, and isn't too far ahead of the poll's `now`, however late the poll is.
 - The gap after a table's last point is stretched before the cycle's end. It's shortened there too, down to one tick, and the rest of its limit applies after the end.
 - The wait from a start or a switch to the first point is never corrected.
 - A `switch` event has the old table's alignment, and a correction of 0.

@@ -43,7 +43,7 @@ demo/main.stet adds a drifting clock, a lost signal and a switch of tables. To r
 | Call | What it does |
 |-|-|
 | `Table.new(cycle, points, tolerance, origin)` | Checks a table. It's aligned when its cycles begin a whole number of cycles from `origin` in show time, and in step within `tolerance` of that. Both are 0 if left out, and so are a point's limits. |
-| `Kernel.new(tables, signal_timeout)` | Makes a kernel with every table stopped. A reading is used until it's older than the timeout. |
+| `Kernel.new(tables, signal_timeout)` | Makes a kernel with every table stopped. A reading is used until it's older than the timeout, but not while it's dated more than the timeout ahead. |
 | `start(id, at)`, `stop(id)` | Begins a stopped table's first cycle at a local time, or stops a table at once. |
 | `aligned_start(id, now)` | The next time at which a table could start already in step, or none without a signal. |
 | `queue(next, after)` | Has `next` take over when the current cycle of `after` ends. |
@@ -52,6 +52,8 @@ demo/main.stet adds a drifting clock, a lost signal and a switch of tables. To r
 | `poll(now)` | The next event that's due: a `point`, a `cycle_end` or a `switch`. It has the table's `alignment`, and the `correction` to the wait that follows. You may make any other call between polls. |
 | `tasks(event)` | The tasks that an event activates. |
 | `status(id, now)`, `is_in_step(id, now)` | Whether a table is stopped, queued or running, and how its pending alarm compares with show time. |
+
+A call that's given `now` doesn't use a reading whose local time is more than the timeout after `now`, and answers as it does without a signal. One that's exactly the timeout ahead is used. The reading isn't forgotten, so it counts once the clock comes that near. `poll` goes by its `now` for this, so a controller that wakes late, takes a reading and then polls has all of its missed events corrected.
 
 An error is positive when the table is early. Both clocks count the same ticks, of a length that you choose, from 0 to 4 × 10^18, so widen a hardware counter that wraps. A cycle can be up to 10^17 ticks. A time outside its range, or an id that the kernel doesn't have, is the caller's bug and panics. NOTES.md has the finer rules.
 
@@ -63,11 +65,12 @@ An error is positive when the table is early. Both clocks count the same ticks, 
 
 **Corrections**
 - A correction goes toward the nearer alignment, as the latest reading shows it, and never past it. The wait that follows changes, and the error shrinks, by just the amount that was reported. A switch changes no wait, and reports 0.
-- While one reading stays fresh and the table isn't switched, each gap takes as much of the error as its limit allows. That includes the gap across a cycle's end.
+- While one reading stays fresh, isn't too far ahead for any poll, and the table isn't switched, each gap takes as much of the error as its limit allows. That includes the gap across a cycle's end.
 - A table that starts when `aligned_start` says has no error, going by the same reading.
 
 **The signal, and what's reported**
-- A reading is fresh until it's older than the timeout that the kernel was made with, or is replaced or dropped. No call changes that timeout. A reading also counts as fresh at every time before it was taken.
+- A reading is fresh until it's older than the timeout that the kernel was made with, or is replaced or dropped. No call changes that timeout.
+- A reading also counts as fresh before it was taken, unless it's dated more than the timeout after the `now` that a call is given. Then `poll`, `status`, `is_in_step` and `aligned_start` answer just as they would with no reading, and the reading is kept.
 - Without a fresh reading, tables run on with no corrections, and none is reported in step. With one, an event, `status` and `is_in_step` say that a running table is in step exactly when its error is within the tolerance. An event is judged at the time that it was due, by the reading that's held when it's polled. So an event from an outage can be reported in step, if it's only polled after the signal has returned.
 - `status` says `stopped`, `queued` or `running` exactly when the table is.
 

@@ -200,6 +200,9 @@ pub fn steady_gap(edit kernel: Kernel, now: Time, calls: [Call]) -> (Event, Even
   for call in calls {
     invariant is_in_gap(kernel, first.table, first, from)
     invariant is_on_course(kernel, first, from, now)
+    invariant every later: Int {
+      kernel.is_reading_too_far_ahead(later) == (old kernel).is_reading_too_far_ahead(later)
+    }
 
     if call is :sync(_, _) | :drop_signal or call == :stop(first.table) { return none }
     event = perform(edit kernel, call) else continue

@@ -126,7 +126,7 @@ pub type Kernel {
   }
 
 // Makes a kernel whose tables are all stopped. The signal counts as lost when its latest reading is
-// more than `signal_timeout` old.
+// more than `signal_timeout` old, or is dated more than that after the time that a call is given.
 pub fn Kernel.new(take tables: List<Table>, signal_timeout: Int) -> Kernel {
   require signal_timeout >= 0
 
@@ -174,7 +174,7 @@ pub fn Kernel.aligned_start(self, id: TableId, now: Time) -> Int? {
         == 0
   }
 
-  show_time = now + try @signal.lead(now)
+  show_time = now + try @signal.lead(now, now)
   now + (@tables[id].origin - show_time).floor_mod(@tables[id].cycle)
 }
 
@@ -254,7 +254,7 @@ pub fn Kernel.status(self, id: TableId, now: Time) -> Status {
   match @states[id] {
     :stopped => :stopped
     :queued(_) => :queued
-    :running(run) => :running(run.alignment(@tables[id], @signal.lead(now)))
+    :running(run) => :running(run.alignment(@tables[id], @signal.lead(now, now)))
   }
 }
 
@@ -394,7 +394,7 @@ pub fn Kernel.poll(edit self, now: Time) -> Event? {
   :running(run) = @states[id] else panic("only a running table has an alarm")
   table = @tables[id]
 
-  alignment = run.alignment(table, @signal.lead(run.due))
+  alignment = run.alignment(table, @signal.lead(run.due, now))
   is_end = run.stop == table.end_stop()
   if is_end and run.successor is some(next) {
     @stop(id)
@@ -405,7 +405,7 @@ pub fn Kernel.poll(edit self, now: Time) -> Event? {
   leg = table.leg(run.stop)
   correction = if alignment.error() is some(error) { leg.correction(error) } else { 0 }
 
-  proof if @signal.lead(run.due) is some(lead) {
+  proof if @signal.lead(run.due, now) is some(lead) {
     tables.error_shrinks(table, run.stop, run.due + lead, correction)
   }
 

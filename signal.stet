@@ -10,8 +10,11 @@ internal type Lead = Int where -max_time <= it <= max_time
 
 internal data Signal { timeout: Int, latest: Reading? = none }
 
-// Returns none if there's no reading that's still fresh at this time on the controller's clock.
-internal fn Signal.lead(self, now: Time) -> Lead? {
+// The lead at the time `at`, for a call that's given `now`. Returns none if the reading had expired
+// by `at`, or is dated more than the timeout after `now`. The two differ for a late poll, whose
+// missed events can use a reading that was taken long after they were due.
+internal fn Signal.lead(self, at: Time, now: Time) -> Lead? {
   reading = try @latest
-  if now - reading.local > @timeout { none } else { reading.show - reading.local }
+  if at - reading.local > @timeout or reading.local - now > @timeout { return none }
+  reading.show - reading.local
 }

@@ -54,11 +54,12 @@ test "an event is corrected if the reading was fresh when it was due, however la
   expect kernel.status(0, 9000) == :running(:no_signal)
 }
 
-test "a reading also applies to times before it was taken" {
+test "a reading also applies to times before it was taken, up to the timeout before a call" {
   var kernel = started()
   kernel.sync(5000, 5003)
-  expect kernel.status(0, 0) == :running(:out_of_step(-3))
-  expect kernel.poll(5000)?.correction == -3
+  expect kernel.status(0, 0) == :running(:no_signal)
+  expect kernel.poll(4800)?.correction == -3
+  _ = events_until(edit kernel, 5200)
   expect kernel.is_in_step(0, 5200) and not kernel.is_in_step(0, 5201)
 }
 
