@@ -266,6 +266,15 @@ pub fn Kernel.is_in_step(self, id: TableId, now: Time) -> Bool {
   // A table that's silent or has lost the signal is never called in step.
   claim if result { @alarm(id) is not none and @has_signal(now, now) }
 
+  // Nor is one that would be too late if its overdue event were played now, or that's too early at
+  // its alarm, however long ago that was.
+  claim if result and @alarm(id) is some(due) {
+    tolerance = @tables[id].tolerance
+    any early: Int {
+      @is_off_by(id, early) and early.abs() <= tolerance and now - (due + early) <= tolerance
+    }
+  }
+
   @status(id, now) is :running(:in_step(_))
 }
 
@@ -484,13 +493,22 @@ internal spec fn Kernel.is_off_by(self, id: Int, error: Int) -> Bool {
   @tables[id].is_nearest_error(run.stop, reading.show + run.due - reading.local, error)
 }
 
-// This is how a running table's next stop compares with show time, if the reading is fresh.
+// This is the error at a running table's next stop, or that error less the ticks by which the stop
+// is overdue at `at`, if that's farther from 0.
+spec fn Kernel.is_worst_error(self, id: Int, at: Int, error: Int) -> Bool {
+  run = @run_of(id) else return false
+  overdue = max(0, at - run.due)
+  (@is_off_by(id, error) and error.abs() >= (error - overdue).abs())
+    or (@is_off_by(id, error + overdue) and error.abs() > (error + overdue).abs())
+}
+
+// This is how a running table compares with show time at `at`, for a call that's given `now`.
 spec fn Kernel.is_accurate(self, id: Int, at: Int, now: Int, alignment: Alignment) -> Bool {
   if @run_of(id) is none { return false }
   if not @has_signal(at, now) { return alignment is :no_signal }
   match alignment {
-    :in_step(error) => @is_off_by(id, error) and error.abs() <= @tables[id].tolerance
-    :out_of_step(error) => @is_off_by(id, error) and error.abs() > @tables[id].tolerance
+    :in_step(error) => @is_worst_error(id, at, error) and error.abs() <= @tables[id].tolerance
+    :out_of_step(error) => @is_worst_error(id, at, error) and error.abs() > @tables[id].tolerance
     :no_signal => false
   }
 }

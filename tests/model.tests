@@ -10,7 +10,8 @@ const signal_timeout = 40
 
 data Plan { cycle: Int, points: List<Point>, tolerance: Int, origin: Int }
 
-// `next` is the index of a point, or the number of points for the end of the cycle.
+// `next` is the index of a point, or the number of points for the end of the cycle. `wait` is
+// negative once that's overdue.
 data Playing { next: Int, wait: Int, successor: Int? = none }
 
 // `silent_for` is the age of the latest reading, which is negative if it's dated in the future.
@@ -42,35 +43,41 @@ fn Model.stop(edit self, id: Int) {
 fn Model.tick(edit self) {
   @now += 1
   @silent_for += 1
-  @show = if @silent_for > signal_timeout { none } else { @show.map(show => show + 1) }
+  @show = @show.map(show => show + 1)
   for edit playing in @playing {
     if edit playing is some(running) { running.wait -= 1 }
   }
 }
 
-// The show's time now, as it's known to a call that won't be made for another `delay` ticks.
-fn Model.known_show(self, delay: Int = 0) -> Int? {
+// The show's time now, unless the reading had already expired `overdue` ticks ago, or is too far
+// ahead for a call that won't be made for another `delay` ticks.
+fn Model.known_show(self, overdue: Int = 0, delay: Int = 0) -> Int? {
+  if @silent_for - overdue > signal_timeout { return none }
   if @silent_for + delay < -signal_timeout { none } else { @show }
 }
 
-fn Model.alignment(self, id: Int, playing: Playing, delay: Int = 0) -> Alignment {
-  show = @known_show(delay) else return :no_signal
-  plan = @plans[id]
-  position = plan.points.get(playing.next)?.offset else plan.cycle
-  for distance in 0..plan.cycle {
+fn Plan.nearest_error(self, playing: Playing, show: Int) -> Int {
+  position = @points.get(playing.next)?.offset else @cycle
+  for distance in 0..@cycle {
     for error in [distance, -distance] {
-      if (show + playing.wait + error - position - plan.origin) % plan.cycle == 0 {
-        return if distance <= plan.tolerance { :in_step(error) } else { :out_of_step(error) }
-      }
+      if (show + playing.wait + error - position - @origin) % @cycle == 0 { return error }
     }
   }
 
   panic("some alignment is within a cycle")
 }
 
+fn Plan.alignment(self, measured: Int?) -> Alignment {
+  error = measured else return :no_signal
+  if -@tolerance <= error <= @tolerance { :in_step(error) } else { :out_of_step(error) }
+}
+
 fn Model.status(self, id: Int) -> Status {
-  if @playing[id] is some(playing) { return :running(@alignment(id, playing)) }
-  if @is_queued(id) { :queued } else { :stopped }
+  playing = @playing[id] else return if @is_queued(id) { :queued } else { :stopped }
+  show = @known_show() else return :running(:no_signal)
+  own = @plans[id].nearest_error(playing, show)
+  errors = [own, own + min(playing.wait, 0)]
+  :running(@plans[id].alignment(errors.min_by(error => -error.abs())))
 }
 
 fn Model.aligned_start(self, id: Int) -> Int? {
@@ -81,24 +88,24 @@ fn Model.aligned_start(self, id: Int) -> Int? {
 }
 
 fn Model.poll(edit self, delay: Int = 0) -> Event? {
-  id = try @playing.find_where(playing => playing?.wait == 0)
-  playing = @playing[id] else panic("it was just found")
+  id = try @playing.find_min_by(playing => playing?.wait else Int.max_value())
+  playing = try @playing[id]
+  if playing.wait > 0 { return none }
+  at = @now + playing.wait
   plan = @plans[id]
-  alignment = @alignment(id, playing, delay)
+  measured = @known_show(-playing.wait, delay).map(show => plan.nearest_error(playing, show))
+  alignment = plan.alignment(measured)
   is_end = playing.next == plan.points.size
   if is_end and playing.successor is some(next) {
     @playing[id] = none
-    @start(next, 0)
-    return Event { table: id, at: @now, kind: :switch(next), alignment, correction: 0 }
+    @start(next, playing.wait)
+    return Event { table: id, at, kind: :switch(next), alignment, correction: 0 }
   }
 
   point = plan.points[min(playing.next, plan.points.size - 1)]
   next = if is_end { 0 } else { playing.next + 1 }
   written = (plan.points.get(next)?.offset else plan.cycle) - if is_end { 0 } else { point.offset }
-  error = match alignment {
-    :in_step(error) | :out_of_step(error) => error
-    :no_signal => 0
-  }
+  error = measured else 0
 
   // After the cycle's end, a gap can only be shortened, by what could never have fitted before it.
   var correction = 0
@@ -112,10 +119,10 @@ fn Model.poll(edit self, delay: Int = 0) -> Event? {
     }
   }
 
-  @playing[id] = Playing { ..playing, next, wait: written + correction }
+  @playing[id] = Playing { ..playing, next, wait: playing.wait + written + correction }
   Event {
     table: id,
-    at: @now,
+    at,
     kind: if is_end { :cycle_end } else { :point(playing.next) },
     alignment,
     correction,
@@ -149,7 +156,7 @@ fn wait_in_both(edit kernel: Kernel, edit model: Model, ticks: Int) {
 
 fn act_in_both(edit kernel: Kernel, edit model: Model, edit rng: Rng) {
   id = rng.below(table_count)
-  match rng.below(16) {
+  match rng.below(18) {
     0..=1 => {
       delay = rng.below(9)
       if model.is_stopped(id) {
@@ -176,7 +183,7 @@ fn act_in_both(edit kernel: Kernel, edit model: Model, edit rng: Rng) {
       }
 
       kernel.sync(model.now - age, show)
-      model.show = if age > signal_timeout { none } else { show + age }
+      model.show = show + age
       model.silent_for = age
     }
     10 => {
@@ -184,6 +191,10 @@ fn act_in_both(edit kernel: Kernel, edit model: Model, edit rng: Rng) {
       model.show = none
     }
     11 => expect kernel.poll(model.now) == model.poll()
+    12..=13 => {
+      // The controller stalls: time passes, and nothing polls.
+      for _ in 0..rng.below(30) { model.tick() }
+    }
     else => wait_in_both(edit kernel, edit model, rng.below(30))
   }
 }
