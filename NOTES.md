@@ -8,7 +8,6 @@ SPEC.md is a short brief. These are the choices that its owner may want to overr
 - **What if the nearer direction isn't allowed?** A table that is late and may not shorten any gap stays late. It never goes the long way around.
 - **What happens to an error that's left when the signal disappears?** It is no longer corrected. Gaps go back to their written lengths, and the drift isn't extrapolated.
 - **Should an older reading replace a newer one?** It does. So one that's delivered after it has expired puts out a good signal until the next reading. The alternative is to keep the reading with the later local time, but then nothing but `drop_signal` could replace one that's wrongly in the future.
-- **Is a table in step as soon as its next event will be?** It is, since `status` and `is_in_step` judge the pending alarm. They say yes just after a point that was 30 ticks late, if its gap takes up all 30, and even while that alarm is long overdue. The alternative is to ask that the last event was in step too, and that none is overdue.
 - **Which cycle is the current one when the controller is behind?** The one whose end hasn't been polled. A controller that wakes late, and queues before it polls, gets a switch in the past, and the new table's missed points all at once. Polling first avoids that. The alternative is for `queue` to take the time.
 - **Should missed points be played, however many there are?** They are, since none may be skipped. After a long stall, or a start far in the past, the motors get them all at once, unless the controller drops events by their `at`.
 
@@ -20,10 +19,12 @@ SPEC.md is a short brief. These are the choices that its owner may want to overr
 5. When the signal disappears, the tables keep running, and none says that it's in step.
 6. A running table has exactly one pending alarm, and nothing happens before its alarm.
 7. No call corrects a gap, or says that a table is in step, by a reading that's dated more than the timeout after the time that the call was given.
+8. A table isn't in step if playing its overdue event at `now` would be later than its tolerance allows. Being overdue never puts a table in step.
 
 ## Other rules
 - At exactly half a cycle from alignment, a table stretches.
 - An error within the tolerance is still corrected. The tolerance only decides what's reported.
+- A table whose alarm isn't overdue is judged by that alarm alone. So it's in step just after a point that was 30 ticks late, if the gap after it takes up all 30.
 - A wait's correction is fixed as it begins, so a new reading never moves a pending alarm. The gap across a cycle's end is two waits, so a reading that comes during the first can change the second.
 - The latest call of `sync` is believed, even if the show has jumped or rewound. Readings aren't filtered.
 - An event is judged by the reading that's held when it's polled. It's corrected if that hadn't expired when the event was due, and isn't too far ahead of the poll's `now`, however late the poll is.

@@ -51,11 +51,13 @@ demo/main.stet adds a drifting clock, a lost signal and a switch of tables. To r
 | `alarm(id)`, `next_alarm()` | A table's one pending alarm, or the earliest of them all. Ask again after `poll`, `start` or `stop`. |
 | `poll(now)` | The next event that's due: a `point`, a `cycle_end` or a `switch`. It has the table's `alignment`, and the `correction` to the wait that follows. You may make any other call between polls. |
 | `tasks(event)` | The tasks that an event activates. |
-| `status(id, now)`, `is_in_step(id, now)` | Whether a table is stopped, queued or running, and how its pending alarm compares with show time. |
+| `status(id, now)`, `is_in_step(id, now)` | Whether a table is stopped, queued or running, and how it compares with show time, going by its pending alarm and how overdue that is. |
 
 A call that's given `now` doesn't use a reading whose local time is more than the timeout after `now`, and answers as it does without a signal. One that's exactly the timeout ahead is used. The reading isn't forgotten, so it counts once the clock comes that near. `poll` goes by its `now` for this, so a controller that wakes late, takes a reading and then polls has all of its missed events corrected.
 
-An error is positive when the table is early. Both clocks count the same ticks, of a length that you choose, from 0 to 4 × 10^18, so widen a hardware counter that wraps. A cycle can be up to 10^17 ticks. A time outside its range, or an id that the kernel doesn't have, is the caller's bug and panics. NOTES.md has the finer rules.
+An error is positive when the table is early. When a table's alarm is before `now`, `status` weighs two errors: the alarm's own, and that less the ticks by which it's overdue, which isn't taken around the cycle. It reports the one that's farther from 0, or the alarm's own if they tie. So a stalled controller goes out of step, and so does one that wakes later than its tolerance and asks before it polls. An event's `alignment` leaves out how late it was polled.
+
+Both clocks count the same ticks, of a length that you choose, from 0 to 4 × 10^18, so widen a hardware counter that wraps. A cycle can be up to 10^17 ticks. A time outside its range, or an id that the kernel doesn't have, is the caller's bug and panics. NOTES.md has the finer rules.
 
 ## What's proved
 **Points and gaps**
@@ -72,6 +74,7 @@ An error is positive when the table is early. Both clocks count the same ticks, 
 - A reading is fresh until it's older than the timeout that the kernel was made with, or is replaced or dropped. No call changes that timeout.
 - A reading also counts as fresh before it was taken, unless it's dated more than the timeout after the `now` that a call is given. Then `poll`, `status`, `is_in_step` and `aligned_start` answer just as they would with no reading, and the reading is kept.
 - Without a fresh reading, tables run on with no corrections, and none is reported in step. With one, an event, `status` and `is_in_step` say that a running table is in step exactly when its error is within the tolerance. An event is judged at the time that it was due, by the reading that's held when it's polled. So an event from an outage can be reported in step, if it's only polled after the signal has returned.
+- The error that `status` reports is the alarm's own or, if it's farther from 0, that of playing an overdue alarm at `now`. A table isn't in step if that would be later than its tolerance allows, and being overdue never puts one in step.
 - `status` says `stopped`, `queued` or `running` exactly when the table is.
 
 **Alarms**

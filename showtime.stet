@@ -72,12 +72,16 @@ type Run { stop: Size, due: Due, successor: TableId? = none }
 // A queued table names the one whose successor it is.
 type State = stopped | queued(TableId) | running(Run)
 
-// How the run's next stop compares with a show clock that's `lead` ahead of the controller's.
-fn Run.alignment(self, table: Table, lead: Lead?) -> Alignment {
+// How the run compares at `at` with a show clock that's `lead` ahead of the controller's.
+fn Run.alignment(self, table: Table, lead: Lead?, at: Time) -> Alignment {
   proved require @stop <= table.end_stop()
 
   show_time = @due + (lead else return :no_signal)
-  error = table.error_at(@stop, show_time)
+  as_due = table.error_at(@stop, show_time)
+
+  // A delay isn't taken around the cycle, since every point that was missed has still to be played.
+  as_delayed = as_due - max(0, at - @due)
+  error = if as_delayed.abs() > as_due.abs() { as_delayed } else { as_due }
   if error.abs() <= table.tolerance { :in_step(error) } else { :out_of_step(error) }
 }
 
@@ -241,7 +245,8 @@ pub fn Kernel.drop_signal(edit self) {
   @signal.latest = none
 }
 
-// Whether a table is running, and if so how its pending alarm compares with show time.
+// Whether a table is running, and if so how its pending alarm compares with show time. If that's
+// overdue, the error is the worse of the alarm's own and that of playing it at `now`.
 pub fn Kernel.status(self, id: TableId, now: Time) -> Status {
   require id < @tables.size
 
@@ -254,7 +259,7 @@ pub fn Kernel.status(self, id: TableId, now: Time) -> Status {
   match @states[id] {
     :stopped => :stopped
     :queued(_) => :queued
-    :running(run) => :running(run.alignment(@tables[id], @signal.lead(now, now)))
+    :running(run) => :running(run.alignment(@tables[id], @signal.lead(now, now), now))
   }
 }
 
@@ -403,7 +408,7 @@ pub fn Kernel.poll(edit self, now: Time) -> Event? {
   :running(run) = @states[id] else panic("only a running table has an alarm")
   table = @tables[id]
 
-  alignment = run.alignment(table, @signal.lead(run.due, now))
+  alignment = run.alignment(table, @signal.lead(run.due, now), run.due)
   is_end = run.stop == table.end_stop()
   if is_end and run.successor is some(next) {
     @stop(id)

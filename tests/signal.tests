@@ -44,6 +44,7 @@ test "the timeout is the same after another reading, or a dropped signal" {
   kernel.sync(0, 0)
   if each(false, true) { kernel.drop_signal() }
   kernel.sync(1000, 1000)
+  _ = events_until(edit kernel, 1200)
   expect kernel.is_in_step(0, 1200) and not kernel.is_in_step(0, 1201)
 }
 
