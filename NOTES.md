@@ -1,15 +1,7 @@
 # Notes
 
 ## Open questions
-SPEC.md is a short brief. These are the choices that its owner may want to overrule.
-
-- **What is a table aligned with?** Its cycles should begin at its `origin` in show time, and at every whole number of cycles before or after that. This holds for a queued table too, so that controllers agree whenever they started. A queued table that takes over away from such a time starts out of step, and then corrects.
-- **How is an error spread?** Each gap takes as much as its limit allows, until none is left. The limits alone say how gentle that is.
-- **What if the nearer direction isn't allowed?** A table that is late and may not shorten any gap stays late. It never goes the long way around.
-- **What happens to an error that's left when the signal disappears?** It is no longer corrected. Gaps go back to their written lengths, and the drift isn't extrapolated.
-- **Should an older reading replace a newer one?** It does. So one that's delivered after it has expired puts out a good signal until the next reading. The alternative is to keep the reading with the later local time, but then nothing but `drop_signal` could replace one that's wrongly in the future.
-- **Which cycle is the current one when the controller is behind?** The one whose end hasn't been polled. A controller that wakes late, and queues before it polls, gets a switch in the past, and the new table's missed points all at once. Polling first avoids that. The alternative is for `queue` to take the time.
-- **Should missed points be played, however many there are?** They are, since none may be skipped. After a long stall, or a start far in the past, the motors get them all at once, unless the controller drops events by their `at`.
+None.
 
 ## Rules that must always hold
 1. No point is ever skipped, repeated or played out of order, whatever the signal does and however late the controller wakes.
@@ -22,16 +14,20 @@ SPEC.md is a short brief. These are the choices that its owner may want to overr
 8. A table isn't in step if playing its overdue event at `now` would be later than its tolerance allows. Being overdue never puts a table in step.
 
 ## Other rules
+- A queued table is aligned with its own `origin` too, so that controllers agree whenever they started. One that takes over away from such a time starts out of step, and then corrects.
+- A table never goes the long way around. One that's late and may not shorten any gap stays late.
+- An error that's left when the signal disappears is no longer corrected, and the drift isn't extrapolated.
 - At exactly half a cycle from alignment, a table stretches.
 - An error within the tolerance is still corrected. The tolerance only decides what's reported.
 - A table whose alarm isn't overdue is judged by that alarm alone. So it's in step just after a point that was 30 ticks late, if the gap after it takes up all 30.
 - A wait's correction is fixed as it begins, so a new reading never moves a pending alarm. The gap across a cycle's end is two waits, so a reading that comes during the first can change the second.
-- The latest call of `sync` is believed, even if the show has jumped or rewound. Readings aren't filtered.
+- The latest call of `sync` wins, even if its reading is older, or the show has jumped or rewound. So one that has expired, or is too far ahead, puts out a good signal.
+- A reading that's wrongly dated in the future counts as a signal from a timeout before its date to a timeout after it, unless it's replaced or dropped first.
 - An event is judged by the reading that's held when it's polled. It's corrected if that hadn't expired when the event was due, and isn't too far ahead of the poll's `now`, however late the poll is.
 - The gap after a table's last point is stretched before the cycle's end. It's shortened there too, down to one tick, and the rest of its limit applies after the end.
 - The wait from a start or a switch to the first point is never corrected.
 - A `switch` event has the old table's alignment, and a correction of 0.
-- The end of a cycle has its own alarm. "The current cycle" is the one whose end `poll` hasn't yet reported, which for a table that's waiting to begin is its first.
-- A late poll reports every event that was missed, with the time that it was due. So does a start in the past.
+- The end of a cycle has its own alarm. "The current cycle" is the one whose end `poll` hasn't yet reported, which for a table that's waiting to begin is its first. So a controller that wakes late, and queues before it polls, can get a switch in the past.
+- A late poll reports every event that was missed, however many there are, with the time that it was due. So does a start in the past. The motors get them all at once, unless the controller drops events by their `at`.
 - Events that are due together come in the order of their tables, except that a switch comes before the new table's first point.
 - Only a stopped table can be started or queued, and only after a running one. Queuing the same one there again changes nothing, queuing a second table replaces the first, and stopping a table also stops the one that's queued after it.

@@ -53,6 +53,8 @@ demo/main.stet adds a drifting clock, a lost signal and a switch of tables. To r
 | `tasks(event)` | The tasks that an event activates. |
 | `status(id, now)`, `is_in_step(id, now)` | Whether a table is stopped, queued or running, and how it compares with show time, going by its pending alarm and how overdue that is. |
 
+A controller that wakes late should poll until there's no event before it calls `queue`. Otherwise the switch can come at a cycle's end that's already past, and the new table's missed points all play at once.
+
 A call that's given `now` doesn't use a reading whose local time is more than the timeout after `now`, and answers as it does without a signal. One that's exactly the timeout ahead is used. The reading isn't forgotten, so it counts once the clock comes that near. `poll` goes by its `now` for this, so a controller that wakes late, takes a reading and then polls has all of its missed events corrected.
 
 An error is positive when the table is early. When a table's alarm is before `now`, `status` weighs two errors: the alarm's own, and that less the ticks by which it's overdue, which isn't taken around the cycle. It reports the one that's farther from 0, or the alarm's own if they tie. So a stalled controller goes out of step, and so does one that wakes later than its tolerance and asks before it polls. An event's `alignment` leaves out how late it was polled.
@@ -86,7 +88,7 @@ Both clocks count the same ticks, of a length that you choose, from 0 to 4 × 10
 - Given valid arguments, `Table.new`, `Kernel.new` and every call on a kernel return, with no panic, and no sum overflows. No call on a kernel uses the heap.
 
 ## Where the proofs stop
-- They're about the times that events are due, and about show time as the latest reading gives it. Whether that reading is right, and how promptly events are polled, is up to the controller.
+- They're about the times that events are due, and about show time as the latest reading gives it. Whether that reading is right, and how promptly events are polled, is up to the controller. Only `status` and `is_in_step` show a delay, and only until the event is polled.
 - Valid arguments are checked at run time, with a panic: ids, times and spans in range, a timeout that isn't negative, and an event whose table and point exist for `tasks`.
 - An alarm can fall after the last time that the clock can read, and then can't be polled.
 - The heap isn't checked again in an importer's build or in JavaScript. `Table.new` and `Kernel.new` do allocate.
@@ -96,7 +98,7 @@ Both clocks count the same ticks, of a length that you choose, from 0 to 4 × 10
 - That a table with a drifting clock locks on and stays in step, which needs limits and a tolerance that cover the drift over a gap.
 - That `poll` stays quick with 100,000 tables. No limit on a call's time is proved.
 - What's 0 if it's left out, how large a time or a cycle can be, the wording of refusals, which fault is named when a table has several, and the demo.
-- The whole kernel is also compared with a tick-by-tick model, over random tables, commands and readings.
+- The whole kernel is also compared with a tick-by-tick model, over random tables, commands, readings and stalls.
 
 ## Speed
 `poll` takes time in proportion to the logarithm of the number of tables, and `sync` takes constant time. On one core of a Xeon server, bench/main.stet measures about 20 ns an event for one table, 30 to 50 ns for 64 tables or for a million points, and 200 to 300 ns for 10,000 tables.
