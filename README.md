@@ -57,7 +57,7 @@ A controller that wakes late should poll until there's no event before it calls 
 
 A call that's given `now` doesn't use a reading whose local time is more than the timeout after `now`, and answers as it does without a signal. One that's exactly the timeout ahead is used. The reading isn't forgotten, so it counts once the clock comes that near. `poll` goes by its `now` for this, so a controller that wakes late, takes a reading and then polls has all of its missed events corrected.
 
-An error is positive when the table is early. When a table's alarm is before `now`, `status` weighs two errors: the alarm's own, and that less the ticks by which it's overdue, which isn't taken around the cycle. It reports the one that's farther from 0, or the alarm's own if they tie. So a stalled controller goes out of step, and so does one that wakes later than its tolerance and asks before it polls. An event's `alignment` leaves out how late it was polled.
+An error is positive when the table is early. When a table's alarm is before `now`, `status` weighs two errors: the alarm's own, and that less the ticks by which it's overdue, which isn't taken around the cycle. It reports the one that's farther from 0, or the alarm's own if they tie. So a stalled controller goes out of step, as one that merely wakes late can if it asks before it polls. An event's `alignment` leaves out how late it was polled.
 
 Both clocks count the same ticks, of a length that you choose, from 0 to 4 × 10^18, so widen a hardware counter that wraps. A cycle can be up to 10^17 ticks. A time outside its range, or an id that the kernel doesn't have, is the caller's bug and panics. NOTES.md has the finer rules.
 
