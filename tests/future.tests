@@ -1,6 +1,6 @@
 // Readings whose local time is after the `now` that a call is given.
 
-import ./helpers { describe, events_until, marching }
+import ./helpers { describe, events_until, marching, no_timeout }
 
 test "a reading that's dated far in the future doesn't hide an outage" {
   var kernel = marching(200)
@@ -39,4 +39,15 @@ test "a reading that's too far ahead replaces a good one, until the next" {
   expect events_until(edit kernel, 0).map(describe) == ["0 point(0) no_signal 0"]
   kernel.sync(500, 530)
   expect events_until(edit kernel, 500).map(describe) == ["500 point(1) out_of_step(-30) -20"]
+}
+
+test "the limit holds with a reading at the far end of the clock" {
+  last = 4_000_000_000_000_000_000
+  signal_timeout = each(0, last - 1, last, no_timeout)
+  var kernel = marching(signal_timeout)
+  kernel.sync(last, last)
+  is_used = signal_timeout >= last
+  expect kernel.is_in_step(0, 0) == is_used
+  expect kernel.aligned_start(0, 0) == if is_used { 0 } else { none }
+  expect kernel.poll(0)?.alignment == if is_used { :in_step(0) } else { :no_signal }
 }

@@ -1,6 +1,7 @@
 // What's reported of a table whose alarm is overdue.
 
-import ./helpers { describe, events_until, marching }
+import showtime { Kernel, Table }
+import ./helpers { describe, events_until, marching, no_timeout, point }
 
 test "a table that isn't polled falls behind the show" {
   var kernel = marching(5000)
@@ -45,4 +46,14 @@ test "a table can be behind by the whole range of the clock" {
   var kernel = marching(200)
   kernel.sync(last, last)
   expect kernel.status(0, last) == :running(:out_of_step(-last))
+}
+
+test "the longest delay adds to the largest error" {
+  cycle = 100_000_000_000_000_000
+  last = 4_000_000_000_000_000_000
+  late = cycle / 2 - 1
+  var kernel = Kernel.new([Table.new(cycle, [point(0)], tolerance: cycle)], no_timeout)
+  kernel.start(0, 0)
+  kernel.sync(0, late)
+  expect kernel.status(0, last) == :running(:out_of_step(-late - last))
 }
