@@ -7,14 +7,18 @@ None.
 1. No point is ever skipped, repeated or played out of order, whatever the signal does and however late the controller wakes.
 2. No gap is stretched or shortened by more than its limit, including the gap that crosses the end of a cycle.
 3. A table corrects toward the nearer alignment around its cycle, and never past it.
-4. A queued table starts exactly when the current cycle ends.
+4. A table that's queued after another starts exactly when the current cycle ends. An order's tables are also reported as queued, and wait for their scenes.
 5. When the signal disappears, the tables keep running, and none says that it's in step.
 6. A running table has exactly one pending alarm, and nothing happens before its alarm.
-7. No call corrects a gap, or says that a table is in step, by a reading that's dated more than the timeout after the time that the call was given.
+7. No call corrects a gap, says that a table is in step, joins an order or gives a slip by a reading that's dated more than the timeout after the time that the call was given.
 8. A table isn't in step if playing its overdue event at `now` would be later than its tolerance allows. Being overdue never puts a table in step.
+9. An order plays its scenes in order, each for exactly its cycles, less any cut by a cue or a join, whatever the signal does and however late the controller wakes.
+10. A scene begins exactly when the one before it ends, and the change never alters the slip.
+11. A refused call changes nothing.
+12. No call uses the heap once the kernel is made, or takes longer for a larger count of cycles.
 
 ## Other rules
-- A queued table is aligned with its own `origin` too, so that controllers agree whenever they started. One that takes over away from such a time starts out of step, and then corrects.
+- A table that's queued by `queue` is aligned with its own `origin` too, so that controllers agree whenever they started. One that takes over away from such a time starts out of step, and then corrects.
 - A table never goes the long way around. One that's late and may not shorten any gap stays late.
 - An error that's left when the signal disappears is no longer corrected, and the drift isn't extrapolated.
 - At exactly half a cycle from alignment, a table stretches.
@@ -25,9 +29,16 @@ None.
 - A reading that's wrongly dated in the future counts as a signal from a timeout before its date to a timeout after it, unless it's replaced or dropped first.
 - An event is judged by the reading that's held when it's polled. It's corrected if that hadn't expired when the event was due, and isn't too far ahead of the poll's `now`, however late the poll is.
 - The gap after a table's last point is stretched before the cycle's end. It's shortened there too, down to one tick, and the rest of its limit applies after the end.
-- The wait from a start or a switch to the first point is never corrected.
-- A `switch` event has the old table's alignment, and a correction of 0.
-- The end of a cycle has its own alarm. "The current cycle" is the one whose end `poll` hasn't yet reported, which for a table that's waiting to begin is its first. So a controller that wakes late, and queues before it polls, can get a switch in the past.
+- The wait from a start, a join or a switch to the first point is never corrected, however long it is. That includes a switch from a table to itself.
+- A `switch` or a `finish` has the alignment of the table that ended, and a correction of 0.
+- The end of a cycle has its own alarm. "The current cycle" is the one whose end `poll` hasn't yet reported, which for a table that's waiting to begin is its first. So a controller that wakes late, and queues or cues before it polls, can get a switch or a finish in the past.
 - A late poll reports every event that was missed, however many there are, with the time that it was due. So does a start in the past. The motors get them all at once, unless the controller drops events by their `at`.
 - Events that are due together come in the order of their tables, except that a switch comes before the new table's first point.
-- Only a stopped table can be started or queued, and only after a running one. Queuing the same one there again changes nothing, queuing a second table replaces the first, and stopping a table also stops the one that's queued after it.
+- Only a stopped table can be started or queued, and only after a running one that isn't in a playing order. Queuing the same one there again changes nothing, queuing a second table replaces the first, and stopping a table also stops the one that's queued after it.
+- An order that's refused refuses the whole kernel. The reason is the first fault of the first order that has one, going scene by scene.
+- An order plays from the call that starts or joins it, even if its first cycle is still to begin, until its `finish` is polled or it's stopped. Until then its tables can't be started or queued, even those whose scenes are over.
+- Starting an order is refused unless all of its tables are stopped, naming the first in scene order that isn't. Joining is refused in the same way, or else without a usable signal, or else if no cycle is left, or else if that cycle would begin after local time 4 × 10^18. Its first point may fall after that.
+- A scene corrects toward the nearer alignment around its cycle even when that's away from the plan. So one that's 600 late in a cycle of 1000 stretches until it's 1000 late.
+- A cue in a scene's last cycle is accepted, and cuts nothing. A cue in the last scene brings the finish forward.
+- An order's place and slip go by its pending alarm, and leave out how overdue that is. `now` only decides whether the signal is usable.
+- `aligned_start` always goes by a table's own `origin`, even while the table is in a playing order.
