@@ -9,6 +9,7 @@ pub module
 must only panic explicitly
 
 import ./alarms { Alarms, unset }
+import ./orders
 import ./signal { Lead, Reading, Signal }
 import ./tables
 import ./ticks
@@ -19,6 +20,10 @@ pub type Task = tables.Task
 pub type Point = tables.Point
 pub type Table = tables.Table
 pub type InvalidTable = tables.InvalidTable
+pub type Scene = orders.Scene
+pub type Order = orders.Order
+pub type InvalidOrder = orders.InvalidOrder
+pub type OrderFault = orders.OrderFault
 
 // A table's index in the list that its kernel was made from.
 pub type TableId = Size
@@ -87,12 +92,15 @@ fn Run.alignment(self, table: Table, lead: Lead?, at: Time) -> Alignment {
 
 pub type Kernel {
   pub readonly tables: List<Table>,
+  pub readonly orders: List<Order>,
   states: List<State>,
   alarms: Alarms,
   signal: Signal,
 }
   claim every method {
-    identical(@tables, old @tables) and @signal.timeout == old @signal.timeout
+    identical(@tables, old @tables)
+      and identical(@orders, old @orders)
+      and @signal.timeout == old @signal.timeout
   }
   claim every method except [sync, drop_signal] { @signal == old @signal }
 
@@ -106,6 +114,7 @@ pub type Kernel {
   }
 
   claim @states.size == @tables.size and @tables.size <= @alarms.capacity()
+  claim every order in @orders { order.is_playable(@tables) }
 
   // A running table has one alarm, for its next stop, and no other table has any.
   claim every id in 0..@alarms.capacity() {
@@ -136,10 +145,50 @@ pub fn Kernel.new(take tables: List<Table>, signal_timeout: Int) -> Kernel {
 
   claim identical(result.tables, old tables) and result.states.all(state => state is :stopped)
   claim result.signal == Signal { timeout: signal_timeout, latest: none }
+  claim result.orders.is_empty()
+
+  Kernel.stopped(tables, [], signal_timeout)
+}
+
+// Like `new`, for a kernel that can also play these orders. It's refused if any of them is.
+pub fn Kernel.with_orders(
+  take tables: List<Table>,
+  take orders: List<Order>,
+  signal_timeout: Int,
+) -> Kernel fails InvalidOrder {
+  require signal_timeout >= 0
+
+  claim succeeds == every order in old orders { order.is_playable(old tables) }
+  claim if succeeds {
+    identical(result.tables, old tables)
+      and identical(result.orders, old orders)
+      and result.states.all(state => state is :stopped)
+      and result.signal == Signal { timeout: signal_timeout, latest: none }
+  }
+
+  // A refusal is true of the order and the scene that it names.
+  claim if fails InvalidOrder(reason) {
+    (old orders).get(reason.order) is some(order) and order.has_fault(old tables, reason.fault)
+  }
+
+  for id, order in orders {
+    if order.fault(tables) is some(fault) { fail InvalidOrder { order: id, fault } }
+  }
+
+  Kernel.stopped(tables, orders, signal_timeout)
+}
+
+fn Kernel.stopped(
+  take tables: List<Table>,
+  take orders: List<Order>,
+  signal_timeout: Int,
+) -> Kernel {
+  proved require every order in orders { order.is_playable(tables) }
 
   count = tables.size
   Kernel {
     tables,
+    orders,
     states: List.filled(count, State.stopped),
     alarms: Alarms.new(count),
     signal: Signal { timeout: signal_timeout },

@@ -1,4 +1,4 @@
-import showtime { Event, Kernel, Point, Span, Table, Time }
+import showtime { Event, Kernel, Order, Point, Scene, Span, Table, Time }
 
 pub const no_timeout = Int.max_value()
 
@@ -30,4 +30,26 @@ pub fn point_times(edit kernel: Kernel, now: Time) -> List<Int> {
 
 pub fn describe(event: Event) -> Text {
   "{event.at} {event.kind} {event.alignment} {event.correction}"
+}
+
+pub const last_time = 4_000_000_000_000_000_000
+
+// These are the ids of `repertoire`'s tables.
+pub const walk = 0
+pub const dance = 1
+pub const bow = 2
+pub const wave = 3
+
+pub fn repertoire() -> List<Table> {
+  [
+    Table.new(1000, [point(0, 20, 20), point(500, 20, 20)], tolerance: 5),
+    Table.new(2400, [point(0, 20, 20), point(1200, 20, 20)], tolerance: 5),
+    Table.new(700, [point(100, 20, 20)], tolerance: 5),
+    Table.new(3000, [point(0, 20, 20)], tolerance: 5),
+  ]
+}
+
+// Each scene is a table and its number of cycles.
+pub fn order(begins: Time, scenes: [(Int, Int)]) -> Order {
+  Order { begins, scenes: scenes.map(((id, cycles)) => Scene { table: id, cycles }) }
 }

@@ -1,0 +1,77 @@
+// A running order of scenes, and its plan: the show time at which each of its cycles should begin.
+//
+// The plan is worked out from the counts and never listed, since a count can be 10^18.
+
+import ./tables { Table }
+import ./ticks { Time, max_time }
+
+// Plays the kernel's table with this id for a number of cycles.
+pub data Scene { table: Size, cycles: Int }
+
+// Scenes that play one after another, of which the first is planned to begin at show time `begins`.
+pub data Order { begins: Time, scenes: List<Scene> }
+
+// Why a kernel was refused. `order` is the index of the order that's at fault.
+pub data InvalidOrder { order: Size, fault: OrderFault }
+
+// The number is the index of the scene that's at fault.
+pub type OrderFault = no_scenes | missing_table(Size) | no_cycles(Size) | ends_too_late(Size)
+
+InvalidOrder is Shown {
+  fn text(self) -> Text {
+    match @fault {
+      :no_scenes => "order {@order} has no scenes"
+      :missing_table(scene) => "order {@order}'s scene {scene} names a table that doesn't exist"
+      :no_cycles(scene) => "order {@order}'s scene {scene} has a count below 1"
+      :ends_too_late(scene) => "order {@order}'s scene {scene} would end after the last show time"
+    }
+  }
+}
+
+// The first thing that keeps the order from being played with these tables, if anything does.
+internal fn Order.fault(self, tables: [Table]) -> OrderFault? {
+  claim (result is none) == @is_playable(tables)
+  claim if result is some(fault) { @has_fault(tables, fault) }
+
+  if @scenes.is_empty() { return :no_scenes }
+  var end: Time = @begins
+  for index, scene in @scenes {
+    invariant end == @planned(tables, index)
+    invariant every earlier in 0..index { @is_scene_playable(tables, earlier) }
+
+    table = tables.get(scene.table) else return :missing_table(index)
+    if scene.cycles < 1 { return :no_cycles(index) }
+
+    // This divides, since the scene's length might not fit in 64 bits.
+    if scene.cycles > (max_time - end) / table.cycle { return :ends_too_late(index) }
+    end += scene.cycles * table.cycle
+  }
+
+  none
+}
+
+// When a scene is planned to begin, without cues: after the written lengths of all those before it.
+internal spec fn Order.planned(self, tables: [Table], scene: Int) -> Int {
+  before = @scenes.get(scene - 1) else return @begins
+  @planned(tables, scene - 1) + before.cycles * (tables.get(before.table)?.cycle else 0)
+}
+
+internal spec fn Order.is_playable(self, tables: [Table]) -> Bool {
+  @scenes.size > 0 and every scene in 0..@scenes.size { @is_scene_playable(tables, scene) }
+}
+
+spec fn Order.is_scene_playable(self, tables: [Table], index: Int) -> Bool {
+  @scenes.get(index) is some(scene)
+    and scene.table < tables.size
+    and scene.cycles >= 1
+    and @planned(tables, index + 1) <= max_time
+}
+
+internal spec fn Order.has_fault(self, tables: [Table], fault: OrderFault) -> Bool {
+  match fault {
+    :no_scenes => @scenes.size == 0
+    :missing_table(index) => index < @scenes.size and @scenes[index].table >= tables.size
+    :no_cycles(index) => index < @scenes.size and @scenes[index].cycles < 1
+    :ends_too_late(index) => index < @scenes.size and @planned(tables, index + 1) > max_time
+  }
+}
