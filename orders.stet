@@ -28,6 +28,9 @@ InvalidOrder is Shown {
   }
 }
 
+// The scene and cycle that an order is playing. `origin` is when that scene was planned to begin.
+internal data Cursor { scene: Size, cycle: Int = 0, origin: Time }
+
 // The first thing that keeps the order from being played with these tables, if anything does.
 internal fn Order.fault(self, tables: [Table]) -> OrderFault? {
   claim (result is none) == @is_playable(tables)
@@ -48,6 +51,32 @@ internal fn Order.fault(self, tables: [Table]) -> OrderFault? {
   }
 
   none
+}
+
+internal fn Order.is_last_cycle(self, cursor: Cursor) -> Bool {
+  proved require cursor.scene < @scenes.size and cursor.cycle < @scenes[cursor.scene].cycles
+
+  cursor.cycle + 1 == @scenes[cursor.scene].cycles
+}
+
+// The start of the scene that follows when the cursor's cycle ends, or none after the last scene.
+internal fn Order.next_scene(self, tables: [Table], cursor: Cursor) -> Cursor? {
+  proved require @is_playable(tables), @has(tables, cursor)
+
+  if cursor.scene + 1 == @scenes.size { return none }
+  length = tables[@scenes[cursor.scene].table].cycle
+  Cursor { scene: cursor.scene + 1, origin: cursor.origin + (cursor.cycle + 1) * length }
+}
+
+// The cursor is at one of the order's cycles, and its scene is planned for no later than written.
+internal spec fn Order.has(self, tables: [Table], cursor: Cursor) -> Bool {
+  cursor.scene < @scenes.size
+    and 0 <= cursor.cycle < @scenes[cursor.scene].cycles
+    and cursor.origin <= @planned(tables, cursor.scene)
+}
+
+internal spec fn Order.names(self, id: Int) -> Bool {
+  any scene in @scenes { scene.table == id }
 }
 
 // When a scene is planned to begin, without cues: after the written lengths of all those before it.

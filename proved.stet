@@ -1,7 +1,7 @@
 // Laws about several calls, each written as a function that makes them. This file is only here for
 // its proofs, and the package's users can't import it.
 
-import ./showtime { Event, Kernel, Point, Span, Table, TableId, Time }
+import ./showtime { Event, Kernel, Order, OrderId, Point, Span, Table, TableId, Time }
 
 pub type Call =
   | poll(Time)
@@ -10,6 +10,7 @@ pub type Call =
   | start(TableId, Time)
   | queue(TableId, TableId)
   | stop(TableId)
+  | start_order(OrderId, Time)
 
 // Any table is either made or refused, however many points it has.
 pub fn make_table(cycle: Span, points: [Point], tolerance: Span, origin: Time) -> Table {
@@ -29,12 +30,23 @@ pub fn make_kernel(tables: [Table], signal_timeout: Int) -> Kernel {
   Kernel.new(tables, signal_timeout)
 }
 
+// Any orders either make a kernel or are refused, however large their counts are.
+pub fn make_kernel_with_orders(tables: [Table], orders: [Order], signal_timeout: Int) -> Kernel {
+  require signal_timeout >= 0
+
+  claim never panics
+  claim terminates
+
+  Kernel.with_orders(tables, orders, signal_timeout)
+}
+
 // Makes a call, and returns its event if it has one.
 pub fn perform(edit kernel: Kernel, call: Call) -> Event? {
   require match call {
     :poll(_) | :sync(_, _) | :drop_signal => true
     :start(id, _) | :stop(id) => id < kernel.tables.size
     :queue(next, after) => next < kernel.tables.size and after < kernel.tables.size
+    :start_order(order, _) => order < kernel.orders.size
   }
 
   claim never panics
@@ -49,6 +61,7 @@ pub fn perform(edit kernel: Kernel, call: Call) -> Event? {
     :start(id, at) => kernel.start(id, at) catch _ {}
     :queue(next, after) => kernel.queue(next, after) catch _ {}
     :stop(id) => kernel.stop(id)
+    :start_order(order, at) => kernel.start_order(order, at) catch _ {}
   }
 
   none
@@ -129,7 +142,8 @@ pub fn ignores_reading(kernel: Kernel, local: Time, show: Time, id: TableId, now
 }
 
 // Polls a point, and then makes any calls at all until the point that follows it, in its own table
-// or in the one that takes over. Returns both, or none if the calls stop the table or run out.
+// or in the one that takes over. Returns both, or none if the calls stop the table, its order
+// finishes or they run out.
 pub fn successive_points(edit kernel: Kernel, now: Time, calls: [Call]) -> (Event, Event)? {
   claim if result is some((first, second)) {
     first.kind is :point(from) and second.kind is :point(to) and {
@@ -154,13 +168,14 @@ pub fn successive_points(edit kernel: Kernel, now: Time, calls: [Call]) -> (Even
   for call in calls {
     invariant is_in_gap(kernel, id, first, from)
 
-    if call == :stop(id) { return none }
+    if stops(kernel, call, id) { return none }
     event = perform(edit kernel, call) else continue
     if event.table != id { continue }
     match event.kind {
       :point(_) => return (first, event)
       :cycle_end => {}
       :switch(next) => id = next
+      :finish => return none
     }
   }
 
@@ -204,17 +219,23 @@ pub fn steady_gap(edit kernel: Kernel, now: Time, calls: [Call]) -> (Event, Even
       kernel.is_reading_too_far_ahead(later) == (old kernel).is_reading_too_far_ahead(later)
     }
 
-    if call is :sync(_, _) | :drop_signal or call == :stop(first.table) { return none }
+    if call is :sync(_, _) | :drop_signal or stops(kernel, call, first.table) { return none }
     event = perform(edit kernel, call) else continue
     if event.table != first.table { continue }
     match event.kind {
       :point(_) => return (first, event)
       :cycle_end => {}
-      :switch(_) => return none
+      :switch(_) | :finish => return none
     }
   }
 
   none
+}
+
+// Whether the call is a `stop` of this running table, or of another in the order that it's playing.
+fn stops(kernel: Kernel, call: Call, id: TableId) -> Bool {
+  :stop(other) = call else return false
+  other == id or kernel.are_in_one_order(other, id)
 }
 
 // The table has made all of the gap's correction that fits before its next stop.

@@ -9,7 +9,7 @@ pub module
 must only panic explicitly
 
 import ./alarms { Alarms, unset }
-import ./orders
+import ./orders { Cursor }
 import ./signal { Lead, Reading, Signal }
 import ./tables
 import ./ticks
@@ -28,14 +28,17 @@ pub type OrderFault = orders.OrderFault
 // A table's index in the list that its kernel was made from.
 pub type TableId = Size
 
+// An order's index in the list that its kernel was made from.
+pub type OrderId = Size
+
 // A table has reached one of its points, or the end of its cycle. `at` is when that was due on the
 // controller's clock, however late it was polled. `correction` is how much was added to the wait
 // from this event to the table's next one, and is negative if that wait was shortened.
 pub data Event { table: TableId, at: Time, kind: EventKind, alignment: Alignment, correction: Int }
 
 // `point` has the point's index. `switch` is the end of a cycle at which the table stopped, and the
-// one that it names began.
-pub type EventKind = point(Size) | cycle_end | switch(TableId)
+// one that it names began, which in an order may be the same one. `finish` is the end of an order.
+pub type EventKind = point(Size) | cycle_end | switch(TableId) | finish
 
 // How a running table compares with show time. The number is its error: how early it is, or a
 // negative number if it's late.
@@ -57,13 +60,14 @@ pub fn Alignment.error(self) -> Int? {
 pub type Status = stopped | queued | running(Alignment)
 
 // Why a command was refused. A refused command changes nothing.
-pub type Refusal = not_stopped(TableId) | not_running(TableId)
+pub type Refusal = not_stopped(TableId) | not_running(TableId) | in_order(TableId)
 
 Refusal is Shown {
   fn text(self) -> Text {
     match self {
       :not_stopped(id) => "table {id} isn't stopped"
       :not_running(id) => "table {id} isn't running"
+      :in_order(id) => "table {id} is in an order that's playing"
     }
   }
 }
@@ -72,17 +76,35 @@ Refusal is Shown {
 type Due = Int where 0 <= it <= ticks.max_time + 2 * ticks.max_span
 
 // A running table is on its way to `stop`, and reaches it at `due`.
-type Run { stop: Size, due: Due, successor: TableId? = none }
+type Run { stop: Size, due: Due, sequel: Sequel }
 
-// A queued table names the one whose successor it is.
-type State = stopped | queued(TableId) | running(Run)
+// When its cycle ends, a running table repeats, hands over to its successor, or follows its order.
+type Sequel = repeat | successor(TableId) | order(OrderId)
+
+// A queued table names the one whose successor it is. An order's tables wait while another of them
+// is running.
+type State = stopped | queued(TableId) | waiting(OrderId) | running(Run)
+
+// A run whose cycle begins at this time.
+fn Run.new(table: Table, at: Time, sequel: Sequel) -> Run {
+  Run { stop: 0, due: at + table.points[0].offset, sequel }
+}
+
+// The playing order that a table in this state is in, if it's in one.
+fn State.order(self) -> OrderId? {
+  match self {
+    :stopped | :queued(_) => none
+    :waiting(order) => order
+    :running(run) => if run.sequel is :order(order) { order } else { none }
+  }
+}
 
 // How the run compares at `at` with a show clock that's `lead` ahead of the controller's.
-fn Run.alignment(self, table: Table, lead: Lead?, at: Time) -> Alignment {
+fn Run.alignment(self, table: Table, origin: Time, lead: Lead?, at: Time) -> Alignment {
   proved require @stop <= table.end_stop()
 
   show_time = @due + (lead else return :no_signal)
-  as_due = table.error_at(@stop, show_time)
+  as_due = table.error_at(origin, @stop, show_time)
 
   // A delay isn't taken around the cycle, since every point that was missed has still to be played.
   as_delayed = as_due - max(0, at - @due)
@@ -94,6 +116,7 @@ pub type Kernel {
   pub readonly tables: List<Table>,
   pub readonly orders: List<Order>,
   states: List<State>,
+  cursors: List<Cursor?>,  // Each order has one while it's playing.
   alarms: Alarms,
   signal: Signal,
 }
@@ -113,6 +136,14 @@ pub type Kernel {
     every id in 0..@tables.size { @successor(id) == (old self).successor(id) }
   }
 
+  // Nor can any other call move a playing order.
+  claim every method except [poll, stop] {
+    every order in 0..@orders.size {
+      (old self).cursor(order) is none or @cursor(order) == (old self).cursor(order)
+    }
+  }
+
+  claim @cursors.size == @orders.size
   claim @states.size == @tables.size and @tables.size <= @alarms.capacity()
   claim every order in @orders { order.is_playable(@tables) }
 
@@ -127,14 +158,30 @@ pub type Kernel {
 
   // A running table and the one that's queued after it name each other.
   claim every id, state in @states {
-    if state is :running(run) and run.successor is some(next) {
+    if state is :running(run) and run.sequel is :successor(next) {
       @states.get(next) is some(:queued(after)) and after == id
     }
   }
 
   claim every id, state in @states {
     if state is :queued(after) {
-      @states.get(after) is some(:running(run)) and run.successor == id
+      @states.get(after) is some(:running(run)) and run.sequel == :successor(id)
+    }
+  }
+
+  // A playing order holds all of its tables and no others, and just its current scene's is running.
+  claim every order, playing in @cursors {
+    if playing is some(cursor) {
+      @orders[order].has(@tables, cursor)
+        and every scene in @orders[order].scenes { @order_of(scene.table) == order }
+    }
+  }
+
+  claim every id, state in @states {
+    if state.order() is some(order) {
+      @cursor(order) is some(cursor)
+        and @orders[order].names(id)
+        and (state is :running(_)) == (@orders[order].scenes[cursor.scene].table == id)
     }
   }
 
@@ -186,10 +233,12 @@ fn Kernel.stopped(
   proved require every order in orders { order.is_playable(tables) }
 
   count = tables.size
+  cursors: List<Cursor?> = List.filled(orders.size, none)
   Kernel {
     tables,
     orders,
     states: List.filled(count, State.stopped),
+    cursors,
     alarms: Alarms.new(count),
     signal: Signal { timeout: signal_timeout },
   }
@@ -210,9 +259,92 @@ pub fn Kernel.start(edit self, id: TableId, at: Time) fails Refusal {
 fn Kernel.begin(edit self, id: TableId, at: Time) {
   proved require id < @tables.size and @states[id] is :stopped
 
-  due = at + @tables[id].points[0].offset
-  @states[id] = :running(Run { stop: 0, due })
-  @alarms.set(id, due)
+  run = Run.new(@tables[id], at, :repeat)
+  @states[id] = :running(run)
+  @alarms.set(id, run.due)
+}
+
+// Starts an order whose first scene begins at the given time on the controller's clock.
+pub fn Kernel.start_order(edit self, order: OrderId, at: Time) fails Refusal {
+  require order < @orders.size
+
+  @check_stopped(order)
+  @begin_order(order, Cursor { scene: 0, origin: @orders[order].begins }, at)
+}
+
+fn Kernel.check_stopped(self, order: OrderId) fails Refusal {
+  proved require order < @orders.size
+
+  for scene in @orders[order].scenes {
+    if @states[scene.table] is not :stopped { fail :not_stopped(scene.table) }
+  }
+}
+
+fn Kernel.begin_order(edit self, order: OrderId, cursor: Cursor, at: Time) {
+  proved require order < @orders.size and @orders[order].has(@tables, cursor)
+  proved require every scene in @orders[order].scenes { @states[scene.table] is :stopped }
+
+  set_states(edit @states, @orders[order], :waiting(order))
+  id = @orders[order].scenes[cursor.scene].table
+  run = Run.new(@tables[id], at, :order(order))
+  @cursors[order] = cursor
+  @states[id] = :running(run)
+  @alarms.set(id, run.due)
+}
+
+// Ends the scene that the order is playing, and begins the next at the same time, if there is one.
+fn Kernel.end_scene(edit self, order: OrderId, cursor: Cursor, at: Time) -> EventKind {
+  proved require @cursor(order) == cursor
+
+  next = @orders[order].next_scene(@tables, cursor) else {
+    @stop_order(order)
+    return :finish
+  }
+
+  ended = @orders[order].scenes[cursor.scene].table
+  @states[ended] = :waiting(order)
+  @alarms.clear(ended)
+
+  id = @orders[order].scenes[next.scene].table
+  run = Run.new(@tables[id], at, :order(order))
+  @cursors[order] = next
+  @states[id] = :running(run)
+  @alarms.set(id, run.due)
+  :switch(id)
+}
+
+fn Kernel.stop_order(edit self, order: OrderId) {
+  proved require @cursor(order) is not none
+
+  @alarms.clear(@orders[order].scenes[@playing(order).scene].table)
+  set_states(edit @states, @orders[order], :stopped)
+  @cursors[order] = none
+}
+
+// Puts all of an order's tables in the same state.
+fn set_states(edit states: List<State>, order: Order, state: State) {
+  proved require every scene in order.scenes { scene.table < states.size }
+
+  claim states.size == (old states).size
+  claim every id in 0..states.size {
+    states[id] == if order.names(id) { state } else { old states[id] }
+  }
+
+  for scene in order.scenes { states[scene.table] = state }
+}
+
+fn Kernel.playing(self, order: OrderId) -> Cursor {
+  proved require @cursor(order) is not none
+
+  @cursors[order] else panic("an order that holds a table is playing")
+}
+
+// The show time that a running table aligns with. In an order, that's its scene's planned
+// beginning.
+fn Kernel.origin(self, id: TableId) -> Time {
+  proved require id < @tables.size
+
+  if @states[id].order() is some(order) { @playing(order).origin } else { @tables[id].origin }
 }
 
 // The first time from `now` on at which a table could start and be aligned already, or none if
@@ -236,7 +368,9 @@ pub fn Kernel.aligned_start(self, id: TableId, now: Time) -> Int? {
 pub fn Kernel.queue(edit self, next: TableId, after: TableId) fails Refusal {
   require next < @tables.size, after < @tables.size
 
-  claim if (old self).alarm(after) is none {
+  claim if (old self).order_of(after) is not none {
+    fails :in_order(after)
+  } else if (old self).alarm(after) is none {
     fails :not_running(after)
   } else if old @states[next] is :stopped or (old self).successor(after) == next {
     succeeds
@@ -249,21 +383,36 @@ pub fn Kernel.queue(edit self, next: TableId, after: TableId) fails Refusal {
     @keeps_place(id, old self) and (id == after or @successor(id) == (old self).successor(id))
   }
 
+  if @states[after].order() is not none { fail :in_order(after) }
   :running(run) = @states[after] else fail :not_running(after)
-  if run.successor == next { return }
+  if run.sequel == :successor(next) { return }
   if @states[next] is not :stopped { fail :not_stopped(next) }
-  if run.successor is some(replaced) { @states[replaced] = :stopped }
-  @states[after] = :running(Run { ..run, successor: next })
+  if run.sequel is :successor(replaced) { @states[replaced] = :stopped }
+  @states[after] = :running(Run { ..run, sequel: :successor(next) })
   @states[next] = :queued(after)
 }
 
 // Stops a table at once, and drops any of its events that haven't been polled. A table that was
-// queued after it is stopped too. Stopping a queued table calls off the switch.
+// queued after it is stopped too. Stopping a queued table calls off the switch. Stopping any
+// table of a playing order stops the whole order.
 pub fn Kernel.stop(edit self, id: TableId) {
   require id < @tables.size
 
+  spec held_by = (old self).order_of(id)
+
   claim @states[id] is :stopped
-  claim every other in 0..@tables.size { other == id or @keeps_place(other, old self) }
+  claim every other in 0..@tables.size {
+    if held_by is some(order) and @orders[order].names(other) {
+      @states[other] is :stopped
+    } else {
+      other == id or @keeps_place(other, old self)
+    }
+  }
+
+  claim every order in 0..@orders.size {
+    @cursor(order) == if held_by == order { none } else { (old self).cursor(order) }
+  }
+
   claim every other in 0..@tables.size {
     successor = (old self).successor(other)
     @successor(other) == if other == id or successor == id { none } else { successor }
@@ -271,8 +420,13 @@ pub fn Kernel.stop(edit self, id: TableId) {
 
   match @states[id] {
     :stopped => {}
-    :queued(after) => if edit @states[after] is :running(run) { run.successor = none }
-    :running(run) => if run.successor is some(next) { @states[next] = :stopped }
+    :queued(after) => if edit @states[after] is :running(run) { run.sequel = :repeat }
+    :waiting(order) => return @stop_order(order)
+    :running(run) => match run.sequel {
+      :repeat => {}
+      :successor(next) => @states[next] = :stopped
+      :order(order) => return @stop_order(order)
+    }
   }
 
   @states[id] = :stopped
@@ -301,14 +455,14 @@ pub fn Kernel.status(self, id: TableId, now: Time) -> Status {
 
   claim match result {
     :stopped => @states[id] is :stopped
-    :queued => @states[id] is :queued(_)
+    :queued => @states[id] is :queued(_) | :waiting(_)
     :running(alignment) => @is_accurate(id, now, now, alignment)
   }
 
   match @states[id] {
     :stopped => :stopped
-    :queued(_) => :queued
-    :running(run) => :running(run.alignment(@tables[id], @signal.lead(now, now), now))
+    :queued(_) | :waiting(_) => :queued
+    :running(run) => :running(run.alignment(@tables[id], @origin(id), @signal.lead(now, now), now))
   }
 }
 
@@ -379,27 +533,58 @@ pub fn Kernel.poll(edit self, now: Time) -> Event? {
     every id in 0..event.table { before.alarm(id) != event.at }
   }
 
-  // The table takes one step, and hands over just when its cycle ends with another queued.
+  // The table takes one step. It hands over just when its cycle ends with another queued, or its
+  // scene ends with another to come, and the end of the last scene is the finish.
   claim if result is some(event) {
     stop = before.next_stop(event.table)
     is_end = stop == @tables[event.table].points.size
     successor = before.successor(event.table)
+    ends_scene = before.is_in_last_cycle(event.table)
     match event.kind {
       :point(index) => not is_end
         and stop == index
         and @next_stop(event.table) == index + 1
         and @successor(event.table) == successor
-      :cycle_end => is_end and successor is none and @next_stop(event.table) == 0
+      :cycle_end => is_end and successor is none and not ends_scene and @next_stop(event.table) == 0
       :switch(next) => is_end
-        and successor == next
-        and @states[event.table] is :stopped
         and @begins_at(next, event.at)
+        and if ends_scene {
+          before.next_scene_table(event.table) == next
+            and (next == event.table or @states[event.table] is :waiting(_))
+        } else {
+          successor == next and @states[event.table] is :stopped
+        }
+      :finish => is_end and ends_scene and before.next_scene_table(event.table) is none
     }
   }
 
   claim if result is some(event) {
     every id in 0..@tables.size {
-      id == event.table or event.kind == :switch(id) or @states[id] == before.states[id]
+      if event.kind is :finish and before.order_of(id) == before.order_of(event.table) {
+        @states[id] is :stopped
+      } else {
+        id == event.table or event.kind == :switch(id) or @states[id] == before.states[id]
+      }
+    }
+  }
+
+  // An order moves on by one cycle at each end of its own. The next scene is planned for when that
+  // cycle was planned to end.
+  claim if result is some(event) {
+    every order in 0..@orders.size {
+      if before.order_of(event.table) == order and before.cursor(order) is some(was) {
+        match event.kind {
+          :point(_) => @cursor(order) == was
+          :cycle_end => @cursor(order) == Cursor { ..was, cycle: was.cycle + 1 }
+          :switch(_) => @cursor(order) is some(next)
+            and next.scene == was.scene + 1
+            and next.cycle == 0
+            and next.origin == was.origin + (was.cycle + 1) * @tables[event.table].cycle
+          :finish => @cursor(order) is none
+        }
+      } else {
+        @cursor(order) == before.cursor(order)
+      }
     }
   }
 
@@ -432,12 +617,12 @@ pub fn Kernel.poll(edit self, now: Time) -> Event? {
       and @begins_at(event.table, event.at + event.correction)
   }
 
-  // A switch changes no wait, so it reports no correction.
-  claim if result is some(event) and event.kind is :switch(_) { event.correction == 0 }
+  // A switch or a finish changes no wait, so it reports no correction.
+  claim if result is some(event) and event.kind is :switch(_) | :finish { event.correction == 0 }
 
   // The error shrinks by just the correction that was reported, so none is made twice or lost.
   claim if result is some(event)
-      and event.kind is not :switch(_)
+      and event.kind is :point(_) | :cycle_end
       and event.alignment.error() is some(error) {
     @is_off_by(event.table, error - event.correction)
   }
@@ -457,19 +642,30 @@ pub fn Kernel.poll(edit self, now: Time) -> Event? {
   :running(run) = @states[id] else panic("only a running table has an alarm")
   table = @tables[id]
 
-  alignment = run.alignment(table, @signal.lead(run.due, now), run.due)
+  origin = @origin(id)
+  alignment = run.alignment(table, origin, @signal.lead(run.due, now), run.due)
   is_end = run.stop == table.end_stop()
-  if is_end and run.successor is some(next) {
+  if is_end and run.sequel is :successor(next) {
     @stop(id)
     @begin(next, run.due)
     return Event { table: id, at: run.due, kind: :switch(next), alignment, correction: 0 }
+  }
+
+  if is_end and run.sequel is :order(order) {
+    cursor = @playing(order)
+    if @orders[order].is_last_cycle(cursor) {
+      kind = @end_scene(order, cursor, run.due)
+      return Event { table: id, at: run.due, kind, alignment, correction: 0 }
+    }
+
+    @cursors[order] = Cursor { ..cursor, cycle: cursor.cycle + 1 }
   }
 
   leg = table.leg(run.stop)
   correction = if alignment.error() is some(error) { leg.correction(error) } else { 0 }
 
   proof if @signal.lead(run.due, now) is some(lead) {
-    tables.error_shrinks(table, run.stop, run.due + lead, correction)
+    tables.error_shrinks(table, origin, run.stop, run.due + lead, correction)
   }
 
   // The next alarm is measured from this one and not from `now`, so that waking late adds no drift.
@@ -488,10 +684,17 @@ pub fn Kernel.tasks(self, event: Event) -> [Task] {
 
   claim match event.kind {
     :point(index) => result == @tables[event.table].points[index].tasks
-    :cycle_end | :switch(_) => result.is_empty()
+    :cycle_end | :switch(_) | :finish => result.is_empty()
   }
 
   if event.kind is :point(index) { @tables[event.table].points[index].tasks } else { [] }
+}
+
+// Whether both tables are in the same playing order. The laws in proved.stet ask this.
+internal fn Kernel.are_in_one_order(self, a: TableId, b: TableId) -> Bool {
+  require a < @tables.size, b < @tables.size
+
+  @states[a].order() is some(order) and @states[b].order() == order
 }
 
 // The claims above are written in terms of these definitions.
@@ -503,7 +706,28 @@ spec fn Kernel.run_of(self, id: Int) -> Run? {
 // The index of the point that a table reaches next, or its number of points for the cycle's end.
 internal spec fn Kernel.next_stop(self, id: Int) -> Int? { @run_of(id)?.stop }
 
-spec fn Kernel.successor(self, id: Int) -> Int? { try (try @run_of(id)).successor }
+spec fn Kernel.successor(self, id: Int) -> Int? {
+  if @run_of(id) is some(run) and run.sequel is :successor(next) { next } else { none }
+}
+
+// Where an order is, or none if it isn't playing.
+internal spec fn Kernel.cursor(self, order: Int) -> Cursor? { try @cursors.get(order) }
+
+// The playing order that a table is in.
+internal spec fn Kernel.order_of(self, id: Int) -> Int? { try (try @states.get(id)).order() }
+
+// The table's order is in the last cycle of a scene.
+spec fn Kernel.is_in_last_cycle(self, id: Int) -> Bool {
+  order = @order_of(id) else return false
+  cursor = @cursor(order) else return false
+  cursor.cycle + 1 == @orders[order].scenes[cursor.scene].cycles
+}
+
+// The table that follows the current scene of this table's order.
+spec fn Kernel.next_scene_table(self, id: Int) -> Int? {
+  order = try @order_of(id)
+  (try @orders[order].scenes.get((try @cursor(order)).scene + 1)).table
+}
 
 // The table's next event is the first point of a cycle that begins at this time.
 spec fn Kernel.begins_at(self, id: Int, at: Int) -> Bool {
@@ -521,7 +745,7 @@ internal spec fn Kernel.backlog(self, now: Time) -> Int {
   claim result >= 0
 
   @states.sum(state => match state {
-    :stopped => 0
+    :stopped | :waiting(_) => 0
     :queued(_) => 2 * now + 1
     :running(run) => max(0, 2 * (now - run.due) + if run.stop == 0 { 1 } else { 2 })
   })
@@ -544,7 +768,13 @@ internal spec fn Kernel.signal_timeout(self) -> Int { @signal.timeout }
 internal spec fn Kernel.is_off_by(self, id: Int, error: Int) -> Bool {
   run = @run_of(id) else return false
   reading = @signal.latest else return false
-  @tables[id].is_nearest_error(run.stop, reading.show + run.due - reading.local, error)
+  origin = if run.sequel is :order(order) and @cursor(order) is some(cursor) {
+    cursor.origin
+  } else {
+    @tables[id].origin
+  }
+
+  @tables[id].is_nearest_error(origin, run.stop, reading.show + run.due - reading.local, error)
 }
 
 // This is the error at a running table's next stop, or that error less the ticks by which the stop

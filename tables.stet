@@ -97,13 +97,13 @@ internal fn Table.position(self, stop: Size) -> Span {
 }
 
 // How early it is to reach a stop at this show time, or a negative number if it's late. The answer
-// is for the nearer alignment, and at exactly half a cycle the table counts as early.
-internal fn Table.error_at(self, stop: Size, show_time: Estimate) -> Int {
+// is for the nearer alignment with `origin`, and at exactly half a cycle the table counts as early.
+internal fn Table.error_at(self, origin: Time, stop: Size, show_time: Estimate) -> Int {
   proved require stop <= @end_stop()
 
-  claim @is_nearest_error(stop, show_time, result)
+  claim @is_nearest_error(origin, stop, show_time, result)
 
-  early = (@origin + @position(stop) - show_time).floor_mod(@cycle)
+  early = (origin + @position(stop) - show_time).floor_mod(@cycle)
   if 2 * early > @cycle { early - @cycle } else { early }
 }
 
@@ -140,11 +140,17 @@ fn leg_after(cycle: Span, points: [Point], stop: Size) -> Leg {
 }
 
 // Reaching the stop `error` ticks later would align the table, and no smaller change would.
-internal spec fn Table.is_nearest_error(self, stop: Int, show_time: Int, error: Int) -> Bool {
+internal spec fn Table.is_nearest_error(
+  self,
+  origin: Int,
+  stop: Int,
+  show_time: Int,
+  error: Int,
+) -> Bool {
   opaque
 
   position = @points.get(stop)?.offset else @cycle
-  -@cycle < 2 * error <= @cycle and (@origin + position - show_time - error).floor_mod(@cycle) == 0
+  -@cycle < 2 * error <= @cycle and (origin + position - show_time - error).floor_mod(@cycle) == 0
 }
 
 // Every point is inside the cycle, and comes before the next even if its gap is fully shortened.
@@ -167,26 +173,40 @@ spec fn is_at_fault(cycle: Int, points: [Point], reason: InvalidTable) -> Bool {
   }
 }
 
-proof fn nearest_error_is_unique(table: Table, stop: Int, show_time: Int, a: Int, b: Int) {
-  about table.is_nearest_error(stop, show_time, a), table.is_nearest_error(stop, show_time, b)
+proof fn nearest_error_is_unique(
+  table: Table,
+  origin: Int,
+  stop: Int,
+  show_time: Int,
+  a: Int,
+  b: Int,
+) {
+  about table.is_nearest_error(origin, stop, show_time, a),
+    table.is_nearest_error(origin, stop, show_time, b)
 
-  claim if table.is_nearest_error(stop, show_time, a)
-      and table.is_nearest_error(stop, show_time, b) {
+  claim if table.is_nearest_error(origin, stop, show_time, a)
+      and table.is_nearest_error(origin, stop, show_time, b) {
     a == b
   }
 }
 
 // What a leg doesn't correct is the error at the next stop, so the direction never flips midway.
-internal proof fn error_shrinks(table: Table, stop: Size, show_time: Estimate, correction: Int) {
+internal proof fn error_shrinks(
+  table: Table,
+  origin: Time,
+  stop: Size,
+  show_time: Estimate,
+  correction: Int,
+) {
   require stop <= table.end_stop()
 
-  spec error = table.error_at(stop, show_time)
+  spec error = table.error_at(origin, stop, show_time)
   spec arrival = show_time + table.leg(stop).length + correction
 
   require min(0, error) <= correction <= max(0, error)
 
   claim every remaining: Int {
-    if table.is_nearest_error(table.stop_after(stop), arrival, remaining) {
+    if table.is_nearest_error(origin, table.stop_after(stop), arrival, remaining) {
       remaining == error - correction
     }
   }

@@ -53,3 +53,39 @@ pub fn repertoire() -> List<Table> {
 pub fn order(begins: Time, scenes: [(Int, Int)]) -> Order {
   Order { begins, scenes: scenes.map(((id, cycles)) => Scene { table: id, cycles }) }
 }
+
+// These are the ids of `theater`'s orders.
+pub const short_show = 0
+pub const long_show = 1
+
+// Nothing is playing yet, and show time is 10,000 ahead of the controller's.
+pub fn theater() -> Kernel {
+  orders = [
+    order(10_300, [(walk, 2), (dance, 1), (bow, 1)]),
+    order(10_300, [(walk, 1_000_000_000_000_000), (dance, 1), (walk, 1), (walk, 1)]),
+  ]
+
+  var kernel = Kernel.with_orders(repertoire(), orders, 1_000_000)
+  kernel.sync(0, 10_000)
+  kernel
+}
+
+// When each event was due, its table and its kind.
+pub fn outline(events: [Event]) -> List<Text> {
+  events.map(event => "{event.at} {event.table} {event.kind}")
+}
+
+// The outline of the short show, if it begins at 300 and needs no correction.
+pub const short_show_outline: List<Text> = [
+  "300 0 point(0)",
+  "800 0 point(1)",
+  "1300 0 cycle_end",
+  "1300 0 point(0)",
+  "1800 0 point(1)",
+  "2300 0 switch(1)",
+  "2300 1 point(0)",
+  "3500 1 point(1)",
+  "4700 1 switch(2)",
+  "4800 2 point(0)",
+  "5400 2 finish",
+]
