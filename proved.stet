@@ -84,6 +84,17 @@ pub fn ask(edit kernel: Kernel, id: TableId, now: Time) {
   if kernel.poll(now) is some(event) { _ = kernel.tasks(event) }
 }
 
+pub fn ask_for_place(kernel: Kernel, order: OrderId, now: Time) {
+  require order < kernel.orders.size
+
+  claim never panics
+  claim terminates
+  claim never allocates
+  claim never frees
+
+  _ = kernel.place(order, now)
+}
+
 // An event can be kept, and asked for its tasks whatever has become of its table since.
 pub fn ask_for_tasks(kernel: Kernel, event: Event) {
   require event.table < kernel.tables.size

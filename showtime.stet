@@ -59,6 +59,11 @@ pub fn Alignment.error(self) -> Int? {
 
 pub type Status = stopped | queued | running(Alignment)
 
+// The scene and cycle that an order is playing, both counted from 0. `slip` is how early its
+// pending alarm is against the plan, which isn't taken around the cycle. It's none without a
+// signal.
+pub data Place { scene: Size, cycle: Int, slip: Int? }
+
 // Why a command was refused. A refused command changes nothing.
 pub type Refusal = not_stopped(TableId) | not_running(TableId) | in_order(TableId)
 
@@ -486,6 +491,25 @@ pub fn Kernel.is_in_step(self, id: TableId, now: Time) -> Bool {
   @status(id, now) is :running(:in_step(_))
 }
 
+// Where an order is, or none if it isn't playing.
+pub fn Kernel.place(self, order: OrderId, now: Time) -> Place? {
+  require order < @orders.size
+
+  claim (result is none) == (@cursor(order) is none)
+  claim if result is some(place) and @cursor(order) is some(cursor) {
+    place.scene == cursor.scene
+      and place.cycle == cursor.cycle
+      and place.slip == if @has_signal(now, now) { @slip(order) } else { none }
+  }
+
+  cursor = try @cursors[order]
+  id = @orders[order].scenes[cursor.scene].table
+  :running(run) = @states[id] else panic("the current scene's table is running")
+  planned = cursor.origin + cursor.cycle * @tables[id].cycle + @tables[id].position(run.stop)
+  slip = @signal.lead(now, now).map(lead => planned - (run.due + lead))
+  Place { scene: cursor.scene, cycle: cursor.cycle, slip }
+}
+
 // When a table's next event is due, or none if it isn't running.
 pub fn Kernel.alarm(self, id: TableId) -> Int? {
   require id < @tables.size
@@ -712,6 +736,17 @@ spec fn Kernel.successor(self, id: Int) -> Int? {
 
 // Where an order is, or none if it isn't playing.
 internal spec fn Kernel.cursor(self, order: Int) -> Cursor? { try @cursors.get(order) }
+
+// The planned show time of an order's pending alarm, less its show time by the latest reading.
+internal spec fn Kernel.slip(self, order: Int) -> Int? {
+  cursor = try @cursor(order)
+  id = @orders[order].scenes[cursor.scene].table
+  run = try @run_of(id)
+  reading = try @signal.latest
+  table = @tables[id]
+  position = table.points.get(run.stop)?.offset else table.cycle
+  cursor.origin + cursor.cycle * table.cycle + position - (reading.show + run.due - reading.local)
+}
 
 // The playing order that a table is in.
 internal spec fn Kernel.order_of(self, id: Int) -> Int? { try (try @states.get(id)).order() }

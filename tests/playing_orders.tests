@@ -29,6 +29,7 @@ test "an order plays its scenes and finishes, whether it's polled on time or lat
 
   expect kernel.tasks(events[events.size - 1]).is_empty()
   expect statuses(kernel, 9000) == [:stopped, :stopped, :stopped] and kernel.next_alarm() is none
+  expect kernel.place(short_show, 9000) is none
 }
 
 test "a table goes by its own origin again once its order has finished" {
@@ -84,6 +85,7 @@ test "a playing order holds all of its tables, until any of them is stopped" {
   kernel.stop(each(walk, dance, bow))
   expect statuses(kernel, 2300) == [:stopped, :stopped, :stopped]
   expect kernel.next_alarm() is none and kernel.poll(9000) is none
+  expect kernel.place(short_show, 2300) is none
 }
 
 test "other tables and orders run beside an order, and outlast it" {
