@@ -28,8 +28,9 @@ InvalidOrder is Shown {
   }
 }
 
-// The scene and cycle that an order is playing. `origin` is when that scene was planned to begin.
-internal data Cursor { scene: Size, cycle: Int = 0, origin: Time }
+// The scene and cycle that an order is playing. `origin` is when that scene was planned to begin,
+// after any cues. A cue only has to be kept until its cycle ends, since the next origin counts it.
+internal data Cursor { scene: Size, cycle: Int = 0, origin: Time, is_cued: Bool = false }
 
 // The first thing that keeps the order from being played with these tables, if anything does.
 internal fn Order.fault(self, tables: [Table]) -> OrderFault? {
@@ -56,7 +57,7 @@ internal fn Order.fault(self, tables: [Table]) -> OrderFault? {
 internal fn Order.is_last_cycle(self, cursor: Cursor) -> Bool {
   proved require cursor.scene < @scenes.size and cursor.cycle < @scenes[cursor.scene].cycles
 
-  cursor.cycle + 1 == @scenes[cursor.scene].cycles
+  cursor.is_cued or cursor.cycle + 1 == @scenes[cursor.scene].cycles
 }
 
 // The start of the scene that follows when the cursor's cycle ends, or none after the last scene.

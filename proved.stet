@@ -11,6 +11,7 @@ pub type Call =
   | queue(TableId, TableId)
   | stop(TableId)
   | start_order(OrderId, Time)
+  | cue(OrderId)
 
 // Any table is either made or refused, however many points it has.
 pub fn make_table(cycle: Span, points: [Point], tolerance: Span, origin: Time) -> Table {
@@ -46,7 +47,7 @@ pub fn perform(edit kernel: Kernel, call: Call) -> Event? {
     :poll(_) | :sync(_, _) | :drop_signal => true
     :start(id, _) | :stop(id) => id < kernel.tables.size
     :queue(next, after) => next < kernel.tables.size and after < kernel.tables.size
-    :start_order(order, _) => order < kernel.orders.size
+    :start_order(order, _) | :cue(order) => order < kernel.orders.size
   }
 
   claim never panics
@@ -62,6 +63,7 @@ pub fn perform(edit kernel: Kernel, call: Call) -> Event? {
     :queue(next, after) => kernel.queue(next, after) catch _ {}
     :stop(id) => kernel.stop(id)
     :start_order(order, at) => kernel.start_order(order, at) catch _ {}
+    :cue(order) => kernel.cue(order) catch _ {}
   }
 
   none

@@ -65,7 +65,11 @@ pub type Status = stopped | queued | running(Alignment)
 pub data Place { scene: Size, cycle: Int, slip: Int? }
 
 // Why a command was refused. A refused command changes nothing.
-pub type Refusal = not_stopped(TableId) | not_running(TableId) | in_order(TableId)
+pub type Refusal =
+  | not_stopped(TableId)
+  | not_running(TableId)
+  | in_order(TableId)
+  | not_playing(OrderId)
 
 Refusal is Shown {
   fn text(self) -> Text {
@@ -73,6 +77,7 @@ Refusal is Shown {
       :not_stopped(id) => "table {id} isn't stopped"
       :not_running(id) => "table {id} isn't running"
       :in_order(id) => "table {id} is in an order that's playing"
+      :not_playing(order) => "order {order} isn't playing"
     }
   }
 }
@@ -142,7 +147,7 @@ pub type Kernel {
   }
 
   // Nor can any other call move a playing order.
-  claim every method except [poll, stop] {
+  claim every method except [poll, stop, cue] {
     every order in 0..@orders.size {
       (old self).cursor(order) is none or @cursor(order) == (old self).cursor(order)
     }
@@ -397,6 +402,26 @@ pub fn Kernel.queue(edit self, next: TableId, after: TableId) fails Refusal {
   @states[next] = :queued(after)
 }
 
+// Ends an order's current scene at the next end of a cycle that `poll` reports. The later scenes
+// move up in the plan by the cycles that are cut.
+pub fn Kernel.cue(edit self, order: OrderId) fails Refusal {
+  require order < @orders.size
+
+  claim if (old self).cursor(order) is some(was) {
+    succeeds and @cursor(order) == Cursor { ..was, is_cued: true }
+  } else {
+    fails :not_playing(order) and identical(self, old self)
+  }
+
+  claim @states == old @states
+  claim every other in 0..@orders.size {
+    other == order or @cursor(other) == (old self).cursor(other)
+  }
+
+  cursor = @cursors[order] else fail :not_playing(order)
+  @cursors[order] = Cursor { ..cursor, is_cued: true }
+}
+
 // Stops a table at once, and drops any of its events that haven't been polled. A table that was
 // queued after it is stopped too. Stopping a queued table calls off the switch. Stopping any
 // table of a playing order stops the whole order.
@@ -603,6 +628,7 @@ pub fn Kernel.poll(edit self, now: Time) -> Event? {
           :switch(_) => @cursor(order) is some(next)
             and next.scene == was.scene + 1
             and next.cycle == 0
+            and not next.is_cued
             and next.origin == was.origin + (was.cycle + 1) * @tables[event.table].cycle
           :finish => @cursor(order) is none
         }
@@ -755,7 +781,7 @@ internal spec fn Kernel.order_of(self, id: Int) -> Int? { try (try @states.get(i
 spec fn Kernel.is_in_last_cycle(self, id: Int) -> Bool {
   order = @order_of(id) else return false
   cursor = @cursor(order) else return false
-  cursor.cycle + 1 == @orders[order].scenes[cursor.scene].cycles
+  cursor.is_cued or cursor.cycle + 1 == @orders[order].scenes[cursor.scene].cycles
 }
 
 // The table that follows the current scene of this table's order.
