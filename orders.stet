@@ -3,7 +3,7 @@
 // The plan is worked out from the counts and never listed, since a count can be 10^18.
 
 import ./tables { Table }
-import ./ticks { Time, max_time }
+import ./ticks { Estimate, Time, max_time }
 
 // Plays the kernel's table with this id for a number of cycles.
 pub data Scene { table: Size, cycles: Int }
@@ -60,13 +60,35 @@ internal fn Order.is_last_cycle(self, cursor: Cursor) -> Bool {
   cursor.is_cued or cursor.cycle + 1 == @scenes[cursor.scene].cycles
 }
 
+// The show time at which the cursor's cycle is planned to begin.
+internal fn Order.cycle_begins(self, tables: [Table], cursor: Cursor) -> Time {
+  proved require @is_playable(tables), @has(tables, cursor)
+
+  cursor.origin + cursor.cycle * tables[@scenes[cursor.scene].table].cycle
+}
+
 // The start of the scene that follows when the cursor's cycle ends, or none after the last scene.
 internal fn Order.next_scene(self, tables: [Table], cursor: Cursor) -> Cursor? {
   proved require @is_playable(tables), @has(tables, cursor)
 
   if cursor.scene + 1 == @scenes.size { return none }
   length = tables[@scenes[cursor.scene].table].cycle
-  Cursor { scene: cursor.scene + 1, origin: cursor.origin + (cursor.cycle + 1) * length }
+  Cursor { scene: cursor.scene + 1, origin: @cycle_begins(tables, cursor) + length }
+}
+
+// The first cycle whose planned beginning, without cues, isn't before this show time.
+internal fn Order.first_cycle_from(self, tables: [Table], show_time: Estimate) -> Cursor? {
+  proved require @is_playable(tables)
+
+  var origin: Time = @begins
+  for index, scene in @scenes {
+    length = tables[scene.table].cycle
+    cycle = max(0, show_time - origin).ceil_div(length)
+    if cycle < scene.cycles { return Cursor { scene: index, cycle, origin } }
+    origin += scene.cycles * length
+  }
+
+  none
 }
 
 // The cursor is at one of the order's cycles, and its scene is planned for no later than written.

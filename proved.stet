@@ -11,6 +11,7 @@ pub type Call =
   | queue(TableId, TableId)
   | stop(TableId)
   | start_order(OrderId, Time)
+  | join(OrderId, Time)
   | cue(OrderId)
 
 // Any table is either made or refused, however many points it has.
@@ -47,7 +48,7 @@ pub fn perform(edit kernel: Kernel, call: Call) -> Event? {
     :poll(_) | :sync(_, _) | :drop_signal => true
     :start(id, _) | :stop(id) => id < kernel.tables.size
     :queue(next, after) => next < kernel.tables.size and after < kernel.tables.size
-    :start_order(order, _) | :cue(order) => order < kernel.orders.size
+    :start_order(order, _) | :join(order, _) | :cue(order) => order < kernel.orders.size
   }
 
   claim never panics
@@ -63,6 +64,7 @@ pub fn perform(edit kernel: Kernel, call: Call) -> Event? {
     :queue(next, after) => kernel.queue(next, after) catch _ {}
     :stop(id) => kernel.stop(id)
     :start_order(order, at) => kernel.start_order(order, at) catch _ {}
+    :join(order, now) => kernel.join(order, now) catch _ {}
     :cue(order) => kernel.cue(order) catch _ {}
   }
 

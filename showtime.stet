@@ -70,6 +70,9 @@ pub type Refusal =
   | not_running(TableId)
   | in_order(TableId)
   | not_playing(OrderId)
+  | no_signal
+  | no_cycle_left(OrderId)
+  | begins_too_late(OrderId)
 
 Refusal is Shown {
   fn text(self) -> Text {
@@ -78,6 +81,9 @@ Refusal is Shown {
       :not_running(id) => "table {id} isn't running"
       :in_order(id) => "table {id} is in an order that's playing"
       :not_playing(order) => "order {order} isn't playing"
+      :no_signal => "there's no usable signal"
+      :no_cycle_left(order) => "order {order} has no cycle left to join"
+      :begins_too_late(order) => "order {order}'s next cycle would begin too late for the clock"
     }
   }
 }
@@ -280,6 +286,19 @@ pub fn Kernel.start_order(edit self, order: OrderId, at: Time) fails Refusal {
 
   @check_stopped(order)
   @begin_order(order, Cursor { scene: 0, origin: @orders[order].begins }, at)
+}
+
+// Starts an order partway through, at the first cycle whose planned beginning isn't before show
+// time now. That cycle begins already aligned. The plan is the written one, with no cues.
+pub fn Kernel.join(edit self, order: OrderId, now: Time) fails Refusal {
+  require order < @orders.size
+
+  @check_stopped(order)
+  lead = @signal.lead(now, now) else fail :no_signal
+  cursor = @orders[order].first_cycle_from(@tables, now + lead) else fail :no_cycle_left(order)
+  at = Time.of(@orders[order].cycle_begins(@tables, cursor) - lead)
+    else fail :begins_too_late(order)
+  @begin_order(order, cursor, at)
 }
 
 fn Kernel.check_stopped(self, order: OrderId) fails Refusal {
@@ -530,7 +549,7 @@ pub fn Kernel.place(self, order: OrderId, now: Time) -> Place? {
   cursor = try @cursors[order]
   id = @orders[order].scenes[cursor.scene].table
   :running(run) = @states[id] else panic("the current scene's table is running")
-  planned = cursor.origin + cursor.cycle * @tables[id].cycle + @tables[id].position(run.stop)
+  planned = @orders[order].cycle_begins(@tables, cursor) + @tables[id].position(run.stop)
   slip = @signal.lead(now, now).map(lead => planned - (run.due + lead))
   Place { scene: cursor.scene, cycle: cursor.cycle, slip }
 }
