@@ -1,11 +1,12 @@
 // Compares the kernel with a slow model, which counts down tick by tick, finds the nearer alignment
-// by searching, and corrects a wait one tick at a time.
+// by searching, and corrects a wait one tick at a time. It lists every cycle of an order.
 
 import random { Rng }
-import showtime { Alignment, Event, Kernel, Point, Status, Table }
+import showtime { Alignment, Event, Kernel, Order, Place, Point, Refusal, Scene, Status, Table }
 import ./helpers { events_until }
 
 const table_count = 5
+const order_count = 3
 const signal_timeout = 40
 
 data Plan { cycle: Int, points: List<Point>, tolerance: Int, origin: Int }
@@ -14,17 +15,31 @@ data Plan { cycle: Int, points: List<Point>, tolerance: Int, origin: Int }
 // negative once that's overdue.
 data Playing { next: Int, wait: Int, successor: Int? = none }
 
+data Cycle { scene: Int, number: Int, table: Int }
+
+// A playing order's cycles, without any that a cue has cut, and the index of the current one.
+data Performance { cycles: List<Cycle>, current: Int }
+
 // `silent_for` is the age of the latest reading, which is negative if it's dated in the future.
 data Model {
   plans: List<Plan>,
   playing: List<Playing?>,
+  orders: List<Order>,
+  performances: List<Performance?>,
   now: Int = 0,
   show: Int? = none,
   silent_for: Int = 0,
 }
 
+fn Model.order_of(self, id: Int) -> Int? {
+  @performances.find_where(
+    performance => performance is some(it) and it.cycles.any(cycle => cycle.table == id)
+  )
+}
+
 fn Model.is_queued(self, id: Int) -> Bool {
-  @playing.any(playing => playing is some(ahead) and ahead.successor == id)
+  @order_of(id) is not none
+    or @playing.any(playing => playing is some(ahead) and ahead.successor == id)
 }
 
 fn Model.is_stopped(self, id: Int) -> Bool { @playing[id] is none and not @is_queued(id) }
@@ -34,10 +49,80 @@ fn Model.start(edit self, id: Int, delay: Int) {
 }
 
 fn Model.stop(edit self, id: Int) {
+  if @order_of(id) is some(order) {
+    for scene in copy @orders[order].scenes { @playing[scene.table] = none }
+    @performances[order] = none
+  }
+
   @playing[id] = none
   for edit playing in @playing {
     if edit playing is some(ahead) and ahead.successor == id { ahead.successor = none }
   }
+}
+
+fn written_cycles(order: Order) -> List<Cycle> {
+  var cycles = List<Cycle>()
+  for index, scene in order.scenes {
+    for number in 0..scene.cycles {
+      cycles.push(Cycle { scene: index, number, table: scene.table })
+    }
+  }
+
+  cycles
+}
+
+// The show time at which the cycle that comes after these is planned to begin.
+fn Model.planned_after(self, order: Int, cycles: [Cycle]) -> Int {
+  @orders[order].begins + cycles.sum(cycle => @plans[cycle.table].cycle)
+}
+
+fn Model.origin(self, id: Int) -> Int {
+  order = @order_of(id) else return @plans[id].origin
+  performance = @performances[order] else panic("it's playing")
+  scene = performance.cycles[performance.current].scene
+  @planned_after(order, performance.cycles.filter(cycle => cycle.scene < scene))
+}
+
+fn Model.check_stopped(self, order: Int) {
+  if @orders[order].scenes.first_where(scene => not @is_stopped(scene.table)) is some(scene) {
+    fail Refusal.not_stopped(scene.table)
+  }
+}
+
+fn Model.start_order(edit self, order: Int, delay: Int, current: Int = 0) {
+  @check_stopped(order)
+  cycles = written_cycles(@orders[order])
+  @start(cycles[current].table, delay)
+  @performances[order] = Performance { cycles, current }
+}
+
+fn Model.join(edit self, order: Int) {
+  @check_stopped(order)
+  show = @known_show() else fail Refusal.no_signal
+  cycles = written_cycles(@orders[order])
+  for current in 0..cycles.size {
+    delay = @planned_after(order, cycles[..current]) - show
+    if delay >= 0 { return @start_order(order, delay, current) }
+  }
+
+  fail Refusal.no_cycle_left(order)
+}
+
+fn Model.cue(edit self, order: Int) {
+  edit performance = @performances[order] else fail Refusal.not_playing(order)
+  last = performance.cycles[performance.current]
+  performance.cycles.retain(cycle => cycle.scene != last.scene or cycle.number <= last.number)
+}
+
+fn Model.place(self, order: Int) -> Place? {
+  performance = try @performances[order]
+  cycle = performance.cycles[performance.current]
+  plan = @plans[cycle.table]
+  playing = @playing[cycle.table] else panic("its table is running")
+  position = plan.points.get(playing.next)?.offset else plan.cycle
+  planned = @planned_after(order, performance.cycles[..performance.current]) + position
+  slip = @known_show().map(show => planned - (show + playing.wait))
+  Place { scene: cycle.scene, cycle: cycle.number, slip }
 }
 
 fn Model.tick(edit self) {
@@ -56,11 +141,11 @@ fn Model.known_show(self, overdue: Int = 0, delay: Int = 0) -> Int? {
   if @silent_for + delay < -signal_timeout { none } else { @show }
 }
 
-fn Plan.nearest_error(self, playing: Playing, show: Int) -> Int {
+fn Plan.nearest_error(self, origin: Int, playing: Playing, show: Int) -> Int {
   position = @points.get(playing.next)?.offset else @cycle
   for distance in 0..@cycle {
     for error in [distance, -distance] {
-      if (show + playing.wait + error - position - @origin) % @cycle == 0 { return error }
+      if (show + playing.wait + error - position - origin) % @cycle == 0 { return error }
     }
   }
 
@@ -75,7 +160,7 @@ fn Plan.alignment(self, measured: Int?) -> Alignment {
 fn Model.status(self, id: Int) -> Status {
   playing = @playing[id] else return if @is_queued(id) { :queued } else { :stopped }
   show = @known_show() else return :running(:no_signal)
-  own = @plans[id].nearest_error(playing, show)
+  own = @plans[id].nearest_error(@origin(id), playing, show)
   errors = [own, own + min(playing.wait, 0)]
   :running(@plans[id].alignment(errors.min_by(error => -error.abs())))
 }
@@ -93,13 +178,29 @@ fn Model.poll(edit self, delay: Int = 0) -> Event? {
   if playing.wait > 0 { return none }
   at = @now + playing.wait
   plan = @plans[id]
-  measured = @known_show(-playing.wait, delay).map(show => plan.nearest_error(playing, show))
+  measured =
+    @known_show(-playing.wait, delay).map(show => plan.nearest_error(@origin(id), playing, show))
   alignment = plan.alignment(measured)
   is_end = playing.next == plan.points.size
   if is_end and playing.successor is some(next) {
     @playing[id] = none
     @start(next, playing.wait)
     return Event { table: id, at, kind: :switch(next), alignment, correction: 0 }
+  }
+
+  if is_end and @order_of(id) is some(order) {
+    performance = @performances[order] else panic("it's playing")
+    following = performance.cycles.get(performance.current + 1) else {
+      @stop(id)
+      return Event { table: id, at, kind: :finish, alignment, correction: 0 }
+    }
+
+    @performances[order] = Performance { ..performance, current: performance.current + 1 }
+    if following.number == 0 {
+      @playing[id] = none
+      @start(following.table, playing.wait)
+      return Event { table: id, at, kind: :switch(following.table), alignment, correction: 0 }
+    }
   }
 
   point = plan.points[min(playing.next, plan.points.size - 1)]
@@ -141,6 +242,15 @@ fn random_plan(edit rng: Rng) -> Plan {
   }
 
   Plan { cycle, points, tolerance: rng.below(3), origin: rng.below(100) }
+}
+
+fn random_order(edit rng: Rng) -> Order {
+  scenes = List.filled_by(1 + rng.below(4), _ => Scene {
+    table: rng.below(table_count),
+    cycles: 1 + rng.below(5),
+  })
+
+  Order { begins: rng.below(500), scenes }
 }
 
 // The model takes each event on its tick. The kernel only wakes at the end of the wait.
@@ -199,7 +309,39 @@ fn act_in_both(edit kernel: Kernel, edit model: Model, edit rng: Rng) {
   }
 }
 
+fn refusal_of(command: fn() fails Refusal) -> Refusal? {
+  command() catch reason { return reason }
+  none
+}
+
+fn direct_in_both(edit kernel: Kernel, edit model: Model, edit rng: Rng) {
+  order = rng.below(order_count)
+  now = model.now
+  match rng.below(5) {
+    0 => {
+      delay = max(rng.below(20) - 10, -now)
+      expect refusal_of(() => kernel.start_order(order, now + delay))
+        == refusal_of(() => model.start_order(order, delay))
+    }
+    1 => expect refusal_of(() => kernel.join(order, now)) == refusal_of(() => model.join(order))
+    2 => expect refusal_of(() => kernel.cue(order)) == refusal_of(() => model.cue(order))
+    3 => {
+      // The show jumps to somewhere near the order, so that it's often joined partway through.
+      show = model.orders[order].begins + rng.below(60)
+      kernel.sync(now, show)
+      model.show = show
+      model.silent_for = 0
+    }
+    else => wait_in_both(edit kernel, edit model, rng.below(30))
+  }
+}
+
 fn queue_in_both(edit kernel: Kernel, edit model: Model, next: Int, after: Int) {
+  if model.order_of(after) is not none {
+    expect kernel.queue(next, after) fails :in_order(after)
+    return
+  }
+
   playing = model.playing[after] else {
     expect kernel.queue(next, after) fails :not_running(after)
     return
@@ -214,13 +356,32 @@ fn queue_in_both(edit kernel: Kernel, edit model: Model, next: Int, after: Int) 
 }
 
 test "the kernel agrees with the model" (seed: Int) {
+  has_orders = each(false, true)
   var rng = random.new(seed)
   plans = List.filled_by(table_count, _ => random_plan(edit rng))
   tables = plans.map(plan => Table.new(plan.cycle, plan.points, plan.tolerance, plan.origin))
-  var kernel = Kernel.new(tables, signal_timeout)
-  var model = Model { plans, playing: plans.map(_ => none) }
+  orders = List.filled_by(if has_orders { order_count } else { 0 }, _ => random_order(edit rng))
+  var kernel = if has_orders {
+    Kernel.with_orders(tables, orders, signal_timeout)
+  } else {
+    Kernel.new(tables, signal_timeout)
+  }
+
+  var model = Model {
+    plans,
+    playing: plans.map(_ => none),
+    orders,
+    performances: orders.map(_ => none),
+  }
+
   for _ in 0..300 {
-    act_in_both(edit kernel, edit model, edit rng)
+    if has_orders and rng.below(3) > 0 {
+      direct_in_both(edit kernel, edit model, edit rng)
+    } else {
+      act_in_both(edit kernel, edit model, edit rng)
+    }
+
+    for order in 0..orders.size { expect kernel.place(order, model.now) == model.place(order) }
     alarms = model.playing.map(playing => playing.map(running => model.now + running.wait))
     expect kernel.next_alarm() == alarms.filter_map(alarm => alarm).min()
     for id in 0..table_count {
