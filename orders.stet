@@ -80,8 +80,26 @@ internal fn Order.next_scene(self, tables: [Table], cursor: Cursor) -> Cursor? {
 internal fn Order.first_cycle_from(self, tables: [Table], show_time: Estimate) -> Cursor? {
   proved require @is_playable(tables)
 
+  claim if result is some(cursor) {
+    @has(tables, cursor)
+      and not cursor.is_cued
+      and cursor.origin == @planned(tables, cursor.scene)
+      and @planned_cycle(tables, cursor.scene, cursor.cycle) >= show_time
+      and (cursor.cycle == 0 or @planned_cycle(tables, cursor.scene, cursor.cycle - 1) < show_time)
+  }
+
+  // It only passes over a scene whose last cycle was to begin before then.
+  claim every index in 0..(result?.scene else @scenes.size) {
+    @planned_cycle(tables, index, @scenes[index].cycles - 1) < show_time
+  }
+
   var origin: Time = @begins
   for index, scene in @scenes {
+    invariant origin == @planned(tables, index)
+    invariant every earlier in 0..index {
+      @planned_cycle(tables, earlier, @scenes[earlier].cycles - 1) < show_time
+    }
+
     length = tables[scene.table].cycle
     cycle = max(0, show_time - origin).ceil_div(length)
     if cycle < scene.cycles { return Cursor { scene: index, cycle, origin } }
@@ -106,6 +124,10 @@ internal spec fn Order.names(self, id: Int) -> Bool {
 internal spec fn Order.planned(self, tables: [Table], scene: Int) -> Int {
   before = @scenes.get(scene - 1) else return @begins
   @planned(tables, scene - 1) + before.cycles * (tables.get(before.table)?.cycle else 0)
+}
+
+internal spec fn Order.planned_cycle(self, tables: [Table], scene: Int, cycle: Int) -> Int {
+  @planned(tables, scene) + cycle * tables[@scenes[scene].table].cycle
 }
 
 internal spec fn Order.is_playable(self, tables: [Table]) -> Bool {

@@ -56,6 +56,22 @@ pub fn perform(edit kernel: Kernel, call: Call) -> Event? {
   claim never allocates
   claim never frees
 
+  spec before = old kernel
+
+  claim identical(kernel.tables, before.tables) and identical(kernel.orders, before.orders)
+  claim kernel.signal_timeout() == before.signal_timeout()
+  claim call is :sync(_, _) | :drop_signal or kernel.reading() == before.reading()
+  claim if result is some(event) { call is :poll(_) and event.table < kernel.tables.size }
+
+  // A running table is left alone by any call that doesn't stop it or report its event.
+  claim every id in 0..kernel.tables.size {
+    if before.next_stop(id) is not none and not stops(before, call, id) and result?.table != id {
+      kernel.keeps_place(id, before) and kernel.aligns_with(id) == before.aligns_with(id)
+    }
+  }
+
+  claim if result is some(event) and call is :poll(now) { is_step(before, event, now, kernel) }
+
   match call {
     :poll(now) => return kernel.poll(now)
     :sync(local, show) => kernel.sync(local, show)
@@ -251,6 +267,41 @@ pub fn steady_gap(edit kernel: Kernel, now: Time, calls: [Call]) -> (Event, Even
 fn stops(kernel: Kernel, call: Call, id: TableId) -> Bool {
   :stop(other) = call else return false
   other == id or kernel.are_in_one_order(other, id)
+}
+
+// What the laws need of `poll`'s claims, about the table whose event it reported.
+spec fn is_step(before: Kernel, event: Event, now: Time, after: Kernel) -> Bool {
+  id = event.table
+  table = before.tables.get(id) else return false
+  stop = before.next_stop(id) else return false
+  error = event.alignment.error() else 0
+  if before.alarm(id) != event.at { return false }
+  if (event.alignment.error() is not none) != before.has_signal(event.at, now) { return false }
+  if before.has_signal(event.at, now) and not before.is_off_by(id, error) { return false }
+  is_corrected =
+    not before.has_signal(event.at, now) or after.is_off_by(id, error - event.correction)
+  match event.kind {
+    :point(index) => {
+      point = table.points.get(index) else return false
+      distance = (table.points.get(index + 1)?.offset else table.cycle) - point.offset
+      stop == index
+        and after.next_stop(id) == index + 1
+        and event.correction
+          == max(min(error, point.max_stretch), max(-point.max_shorten, 1 - distance))
+        and after.alarm(id) == event.at + distance + event.correction
+        and is_corrected
+    }
+    :cycle_end => {
+      last = table.points[table.points.size - 1]
+      spare = max(0, last.max_shorten - (table.cycle - last.offset - 1))
+      stop == table.points.size
+        and event.correction == max(min(error, 0), -spare)
+        and after.begins_at(id, event.at + event.correction)
+        and is_corrected
+    }
+    :switch(next) => stop == table.points.size and after.begins_at(next, event.at)
+    :finish => stop == table.points.size
+  }
 }
 
 // The table has made all of the gap's correction that fits before its next stop.

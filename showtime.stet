@@ -144,7 +144,7 @@ pub type Kernel {
   claim every method except [sync, drop_signal] { @signal == old @signal }
 
   // No other call, even one that's added later, can move a running table or call off a switch.
-  claim every method except [poll, stop] {
+  claim every method except [poll, stop, end_scene, stop_order] {
     every id in 0..@tables.size { (old self).run_of(id) is none or @keeps_place(id, old self) }
   }
 
@@ -153,7 +153,7 @@ pub type Kernel {
   }
 
   // Nor can any other call move a playing order.
-  claim every method except [poll, stop, cue] {
+  claim every method except [poll, stop, cue, end_scene, stop_order] {
     every order in 0..@orders.size {
       (old self).cursor(order) is none or @cursor(order) == (old self).cursor(order)
     }
@@ -284,6 +284,20 @@ fn Kernel.begin(edit self, id: TableId, at: Time) {
 pub fn Kernel.start_order(edit self, order: OrderId, at: Time) fails Refusal {
   require order < @orders.size
 
+  claim if (old self).first_not_stopped(order) is some(id) {
+    fails :not_stopped(id)
+  } else {
+    succeeds
+  }
+
+  claim if succeeds {
+    @cursor(order) == Cursor { scene: 0, cycle: 0, origin: @orders[order].begins, is_cued: false }
+      and @begins_at(@orders[order].scenes[0].table, at)
+      and @changes_only(order, old self)
+  } else {
+    identical(self, old self)
+  }
+
   @check_stopped(order)
   @begin_order(order, Cursor { scene: 0, origin: @orders[order].begins }, at)
 }
@@ -292,6 +306,35 @@ pub fn Kernel.start_order(edit self, order: OrderId, at: Time) fails Refusal {
 // time now. That cycle begins already aligned. The plan is the written one, with no cues.
 pub fn Kernel.join(edit self, order: OrderId, now: Time) fails Refusal {
   require order < @orders.size
+
+  claim if (old self).first_not_stopped(order) is some(id) {
+    fails :not_stopped(id)
+  } else if @signal.latest is some(reading) and @has_signal(now, now) {
+    // That function's own claims say which cycle this is.
+    if @orders[order].first_cycle_from(@tables, reading.show + now - reading.local) is some(first) {
+      at = @orders[order].planned_cycle(@tables, first.scene, first.cycle)
+        - reading.show
+        + reading.local
+      if at > ticks.max_time {
+        fails :begins_too_late(order)
+      } else {
+        succeeds
+          and @cursor(order) == first
+          and at >= now
+          and @begins_at(@orders[order].scenes[first.scene].table, at)
+      }
+    } else {
+      fails :no_cycle_left(order)
+    }
+  } else {
+    fails :no_signal
+  }
+
+  claim if succeeds {
+    @slip(order) == 0 and @changes_only(order, old self)
+  } else {
+    identical(self, old self)
+  }
 
   @check_stopped(order)
   lead = @signal.lead(now, now) else fail :no_signal
@@ -796,6 +839,18 @@ internal spec fn Kernel.slip(self, order: Int) -> Int? {
 // The playing order that a table is in.
 internal spec fn Kernel.order_of(self, id: Int) -> Int? { try (try @states.get(id)).order() }
 
+// The first of an order's tables, in the order of its scenes, that isn't stopped.
+spec fn Kernel.first_not_stopped(self, order: Int) -> Int? {
+  scenes = @orders[order].scenes
+  scenes[try scenes.find_where(scene => @states[scene.table] is not :stopped)].table
+}
+
+// Nothing has changed of any other order, or of any table that this order doesn't name.
+spec fn Kernel.changes_only(self, order: Int, before: Kernel) -> Bool {
+  (every id in 0..@tables.size { @orders[order].names(id) or @states[id] == before.states[id] })
+    and every other in 0..@orders.size { other == order or @cursor(other) == before.cursor(other) }
+}
+
 // The table's order is in the last cycle of a scene.
 spec fn Kernel.is_in_last_cycle(self, id: Int) -> Bool {
   order = @order_of(id) else return false
@@ -810,12 +865,12 @@ spec fn Kernel.next_scene_table(self, id: Int) -> Int? {
 }
 
 // The table's next event is the first point of a cycle that begins at this time.
-spec fn Kernel.begins_at(self, id: Int, at: Int) -> Bool {
+internal spec fn Kernel.begins_at(self, id: Int, at: Int) -> Bool {
   @run_of(id) is some(run) and run.stop == 0 and run.due == at + @tables[id].points[0].offset
 }
 
 // The table has the same next stop and alarm as it had before.
-spec fn Kernel.keeps_place(self, id: Int, before: Kernel) -> Bool {
+internal spec fn Kernel.keeps_place(self, id: Int, before: Kernel) -> Bool {
   @next_stop(id) == before.next_stop(id) and @run_of(id)?.due == before.run_of(id)?.due
 }
 
@@ -842,19 +897,29 @@ internal spec fn Kernel.is_reading_too_far_ahead(self, now: Int) -> Bool {
   @signal.latest is some(reading) and reading.local > now + @signal.timeout
 }
 
+internal spec fn Kernel.reading(self) -> Reading? { @signal.latest }
+
 internal spec fn Kernel.signal_timeout(self) -> Int { @signal.timeout }
+
+// A scene uses its planned beginning in place of its table's origin.
+internal spec fn Kernel.aligns_with(self, id: Int) -> Int {
+  if @order_of(id) is some(order) and @cursor(order) is some(cursor) {
+    cursor.origin
+  } else {
+    @tables[id].origin
+  }
+}
 
 // This is the error at a running table's next stop, going by the latest reading.
 internal spec fn Kernel.is_off_by(self, id: Int, error: Int) -> Bool {
   run = @run_of(id) else return false
   reading = @signal.latest else return false
-  origin = if run.sequel is :order(order) and @cursor(order) is some(cursor) {
-    cursor.origin
-  } else {
-    @tables[id].origin
-  }
-
-  @tables[id].is_nearest_error(origin, run.stop, reading.show + run.due - reading.local, error)
+  @tables[id].is_nearest_error(
+    @aligns_with(id),
+    run.stop,
+    reading.show + run.due - reading.local,
+    error,
+  )
 }
 
 // This is the error at a running table's next stop, or that error less the ticks by which the stop
