@@ -1,6 +1,7 @@
 // Laws about several calls, each written as a function that makes them. This file is only here for
 // its proofs, and the package's users can't import it.
 
+import ./orders { Cursor }
 import ./showtime { Event, Kernel, Order, OrderId, Point, Span, Table, TableId, Time }
 
 pub type Call =
@@ -67,6 +68,20 @@ pub fn perform(edit kernel: Kernel, call: Call) -> Event? {
   claim every id in 0..kernel.tables.size {
     if before.next_stop(id) is not none and not stops(before, call, id) and result?.table != id {
       kernel.keeps_place(id, before) and kernel.aligns_with(id) == before.aligns_with(id)
+    }
+  }
+
+  // A playing order is left alone by any call that doesn't cue it, stop it or report its event.
+  claim every order in 0..kernel.orders.size {
+    if before.cursor(order) is some(was) {
+      id = kernel.orders[order].scenes[was.scene].table
+      if call == :cue(order) {
+        kernel.cursor(order) == Cursor { ..was, is_cued: true }
+      } else if result is some(event) and event.table == id {
+        kernel.moves_order_on(order, before, event)
+      } else {
+        stops(before, call, id) or kernel.cursor(order) == was
+      }
     }
   }
 
@@ -156,7 +171,8 @@ pub fn starts_in_step(edit kernel: Kernel, id: TableId, now: Time) -> Bool {
 }
 
 // A reading that's dated more than the timeout after `now` is no better than none. Each call that's
-// given `now` answers as it would if the signal had been dropped, and leaves the same alarm.
+// given `now` answers as it would if the signal had been dropped, and leaves the same alarm. The
+// claims on `join` and `place` say the same of those.
 pub fn ignores_reading(kernel: Kernel, local: Time, show: Time, id: TableId, now: Time) -> Bool {
   require id < kernel.tables.size
 
@@ -165,11 +181,16 @@ pub fn ignores_reading(kernel: Kernel, local: Time, show: Time, id: TableId, now
   var misled = copy kernel, silent = copy kernel
   misled.sync(local, show)
   silent.drop_signal()
-  misled.status(id, now) == silent.status(id, now)
+  answers_alike = misled.status(id, now) == silent.status(id, now)
     and misled.is_in_step(id, now) == silent.is_in_step(id, now)
     and misled.aligned_start(id, now) == silent.aligned_start(id, now)
-    and misled.poll(now) == silent.poll(now)
-    and misled.alarm(id) == silent.alarm(id)
+
+  prove misled.next_alarm() == silent.next_alarm()
+  misled_event = misled.poll(now)
+  silent_event = silent.poll(now)
+  prove misled_event?.table == silent_event?.table
+  prove misled_event?.kind == silent_event?.kind
+  answers_alike and misled_event == silent_event and misled.alarm(id) == silent.alarm(id)
 }
 
 // Polls a point, and then makes any calls at all until the point that follows it, in its own table
@@ -261,6 +282,93 @@ pub fn steady_gap(edit kernel: Kernel, now: Time, calls: [Call]) -> (Event, Even
   }
 
   none
+}
+
+// How far a scene got, going by its events. `cycle` counts on from the order's place at each
+// `cycle_end`, `cued_in` is the cycle of the first cue, and `end` is the switch or the finish.
+pub data Played { cycle: Int, cued_in: Int? = none, end: Event? = none }
+
+// Makes any calls at all until an order's current scene ends, or they stop it or run out. A start,
+// a join and a switch each leave a scene as this requires, so it covers every scene in turn.
+pub fn rest_of_scene(edit kernel: Kernel, order: OrderId, calls: [Call]) -> Played {
+  require order < kernel.orders.size
+  proved require kernel.cursor(order) is some(cursor) and not cursor.is_cued
+
+  spec scenes = (old kernel).orders[order].scenes
+  spec index = (old kernel).cursor(order)?.scene else 0
+
+  // The scene never goes past its last cycle, and never ends before it.
+  claim result.cycle < scenes[index].cycles
+  claim if result.cued_in is some(cued) { result.cycle == cued }
+  claim if result.end is not none and result.cued_in is none {
+    result.cycle == scenes[index].cycles - 1
+  }
+
+  // The next scene begins at that very time, from its first cycle, or else the order is over.
+  claim if result.end is some(end) {
+    if scenes.get(index + 1) is some(next) {
+      end.kind == :switch(next.table)
+        and kernel.begins_at(next.table, end.at)
+        and kernel.cursor(order) is some(cursor)
+        and cursor.scene == index + 1
+        and cursor.cycle == 0
+        and not cursor.is_cued
+    } else {
+      end.kind is :finish and kernel.cursor(order) is none
+    }
+  }
+
+  place = kernel.place(order, 0) else panic("the order is playing")
+  id = kernel.orders[order].scenes[place.scene].table
+  var played = Played { cycle: place.cycle }
+  for call in calls {
+    invariant identical(kernel.orders, (old kernel).orders) and played.end is none
+    invariant played.cued_in is none or played.cued_in == played.cycle
+    invariant kernel.cursor(order) is some(cursor)
+      and cursor.scene == place.scene
+      and cursor.cycle == played.cycle
+      and cursor.is_cued == (played.cued_in is not none)
+
+    if stops(kernel, call, id) { break }
+    if call == :cue(order) and played.cued_in is none { played.cued_in = played.cycle }
+    event = perform(edit kernel, call) else continue
+    if event.table != id { continue }
+    match event.kind {
+      :point(_) => {}
+      :cycle_end => played.cycle += 1
+      :switch(_) | :finish => return Played { ..played, end: event }
+    }
+  }
+
+  played
+}
+
+// Polls once. Only a correction of the order's own changes its slip, and a switch never does.
+pub fn poll_beside_slip(edit kernel: Kernel, order: OrderId, now: Time) -> Event? {
+  require order < kernel.orders.size
+
+  spec before = old kernel
+  spec id = before.orders[order].scenes[before.cursor(order)?.scene else 0].table
+
+  claim if before.slip(order) is some(slip) {
+    if result is some(event) and event.table == id {
+      match event.kind {
+        :point(_) | :cycle_end => kernel.slip(order) == slip - event.correction
+        :switch(_) => kernel.slip(order) == slip
+        :finish => kernel.slip(order) is none
+      }
+    } else {
+      kernel.slip(order) == slip
+    }
+  }
+
+  // An order that's on its plan is never called out of step or pulled away from it, whatever its
+  // tables' own origins are.
+  claim if before.slip(order) == 0 and result is some(event) and event.table == id {
+    event.alignment is :in_step(0) | :no_signal and event.correction == 0
+  }
+
+  kernel.poll(now)
 }
 
 // Whether the call is a `stop` of this running table, or of another in the order that it's playing.

@@ -1,4 +1,7 @@
-// The laws about gaps would also hold if they never returned a gap, so these show that they do.
+// The laws about gaps and scenes would also hold if they never got to the end of one, so these show
+// that they do.
+
+import ./showtime { Scene }
 
 // Table 0 is 30 ticks late, and its next event is its last point, at 95. Ten ticks can come out of
 // the gap after that, and only four of them before the cycle's end.
@@ -32,4 +35,27 @@ test "a steady gap uses its whole limit, or as much as the reading lasted for" {
   (signal_timeout, expected) = each((1000, 35), (96, 35), (95, 41), (94, 45))
   var kernel = before_last_point(signal_timeout)
   expect length(steady_gap(edit kernel, 95, [:poll(200), :poll(200)])) == expected
+}
+
+// The order is in the first of its first scene's three cycles, and is on its plan.
+fn in_first_scene() -> Kernel {
+  beat = Table.new(10, [Point { offset: 0, tasks: [], max_stretch: 2 }])
+  order = Order { begins: 0, scenes: [3, 1].map(cycles => Scene { table: 0, cycles }) }
+  var kernel = Kernel.with_orders([beat], [order], 1000)
+  kernel.sync(0, 0)
+  kernel.start_order(0, 0)
+  kernel
+}
+
+test "a scene is followed to its end, whether it's left alone, corrected, cued or stopped" {
+  (call, cycle, end) = each<(Call, Int, Int?)>(
+    (Call.drop_signal, 2, 30),
+    (Call.sync(3, 0), 2, 33),
+    (Call.cue(0), 0, 10),
+    (Call.stop(0), 0, none),
+  )
+
+  var kernel = in_first_scene()
+  played = rest_of_scene(edit kernel, 0, [call] + List.filled(9, Call.poll(99)))
+  expect played.cycle == cycle and played.end?.at == end
 }

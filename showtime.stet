@@ -475,7 +475,7 @@ pub fn Kernel.cue(edit self, order: OrderId) fails Refusal {
     fails :not_playing(order) and identical(self, old self)
   }
 
-  claim @states == old @states
+  claim @states == old @states and @slip(order) == (old self).slip(order)
   claim every other in 0..@orders.size {
     other == order or @cursor(other) == (old self).cursor(other)
   }
@@ -644,28 +644,27 @@ pub fn Kernel.poll(edit self, now: Time) -> Event? {
     every id in 0..event.table { before.alarm(id) != event.at }
   }
 
-  // The table takes one step. It hands over just when its cycle ends with another queued, or its
-  // scene ends with another to come, and the end of the last scene is the finish.
+  // The table takes one step. Outside an order, it hands over just when its cycle ends with another
+  // queued.
   claim if result is some(event) {
     stop = before.next_stop(event.table)
     is_end = stop == @tables[event.table].points.size
     successor = before.successor(event.table)
-    ends_scene = before.is_in_last_cycle(event.table)
+    is_in_order = before.order_of(event.table) is not none
     match event.kind {
       :point(index) => not is_end
         and stop == index
         and @next_stop(event.table) == index + 1
         and @successor(event.table) == successor
-      :cycle_end => is_end and successor is none and not ends_scene and @next_stop(event.table) == 0
+      :cycle_end => is_end and successor is none and @next_stop(event.table) == 0
       :switch(next) => is_end
         and @begins_at(next, event.at)
-        and if ends_scene {
-          before.next_scene_table(event.table) == next
-            and (next == event.table or @states[event.table] is :waiting(_))
+        and if is_in_order {
+          next == event.table or @states[event.table] is :waiting(_)
         } else {
           successor == next and @states[event.table] is :stopped
         }
-      :finish => is_end and ends_scene and before.next_scene_table(event.table) is none
+      :finish => is_end and is_in_order
     }
   }
 
@@ -679,21 +678,11 @@ pub fn Kernel.poll(edit self, now: Time) -> Event? {
     }
   }
 
-  // An order moves on by one cycle at each end of its own. The next scene is planned for when that
-  // cycle was planned to end.
+  // Its order moves on with it, and no other does.
   claim if result is some(event) {
     every order in 0..@orders.size {
-      if before.order_of(event.table) == order and before.cursor(order) is some(was) {
-        match event.kind {
-          :point(_) => @cursor(order) == was
-          :cycle_end => @cursor(order) == Cursor { ..was, cycle: was.cycle + 1 }
-          :switch(_) => @cursor(order) is some(next)
-            and next.scene == was.scene + 1
-            and next.cycle == 0
-            and not next.is_cued
-            and next.origin == was.origin + (was.cycle + 1) * @tables[event.table].cycle
-          :finish => @cursor(order) is none
-        }
+      if before.order_of(event.table) == order {
+        @moves_order_on(order, before, event)
       } else {
         @cursor(order) == before.cursor(order)
       }
@@ -851,17 +840,24 @@ spec fn Kernel.changes_only(self, order: Int, before: Kernel) -> Bool {
     and every other in 0..@orders.size { other == order or @cursor(other) == before.cursor(other) }
 }
 
-// The table's order is in the last cycle of a scene.
-spec fn Kernel.is_in_last_cycle(self, id: Int) -> Bool {
-  order = @order_of(id) else return false
-  cursor = @cursor(order) else return false
-  cursor.is_cued or cursor.cycle + 1 == @orders[order].scenes[cursor.scene].cycles
-}
-
-// The table that follows the current scene of this table's order.
-spec fn Kernel.next_scene_table(self, id: Int) -> Int? {
-  order = try @order_of(id)
-  (try @orders[order].scenes.get((try @cursor(order)).scene + 1)).table
+// An order moves on by one cycle at each end of a cycle, and leaves a scene just at the end of its
+// last. The next scene is planned for when that cycle was planned to end.
+internal spec fn Kernel.moves_order_on(self, order: Int, before: Kernel, event: Event) -> Bool {
+  was = before.cursor(order) else return false
+  scenes = @orders[order].scenes
+  is_last = was.is_cued or was.cycle + 1 == scenes[was.scene].cycles
+  match event.kind {
+    :point(_) => @cursor(order) == was
+    :cycle_end => not is_last and @cursor(order) == Cursor { ..was, cycle: was.cycle + 1 }
+    :switch(id) => is_last
+      and @cursor(order) is some(next)
+      and next.scene == was.scene + 1
+      and scenes[next.scene].table == id
+      and next.cycle == 0
+      and not next.is_cued
+      and next.origin == was.origin + (was.cycle + 1) * @tables[event.table].cycle
+    :finish => is_last and was.scene + 1 == scenes.size and @cursor(order) is none
+  }
 }
 
 // The table's next event is the first point of a cycle that begins at this time.
