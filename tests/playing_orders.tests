@@ -105,3 +105,22 @@ test "other tables and orders run beside an order, and outlast it" {
 
   expect kernel.next_alarm() == 6000
 }
+
+// A switch that looked at every scene would run out of time here.
+test "two hundred thousand scenes play in order, and can be joined at the last" {
+  count = 200_000
+  scenes = List.filled_by(count, index => (if index % 2 == 0 { walk } else { bow }, 1))
+  var kernel = Kernel.with_orders(repertoire(), [order(0, scenes)], no_timeout)
+  kernel.sync(0, 0)
+  kernel.start_order(0, at: 0)
+  end = count / 2 * 1700
+  var scene = 0
+  while kernel.poll(end - 1) is some(event) {
+    if event.kind is :switch(_) { scene += 1 }
+    expect event.alignment == :in_step(0) and kernel.place(0, event.at)?.scene == scene
+  }
+
+  expect kernel.poll(end).map(describe) == "{end} finish in_step(0) 0"
+  kernel.join(0, end - 700)
+  expect scene == count - 1 and kernel.place(0, end - 700)?.scene == scene
+}
