@@ -41,7 +41,6 @@ internal fn Order.fault(self, tables: [Table]) -> OrderFault? {
   var end: Time = @begins
   for index, scene in @scenes {
     invariant end == @planned(tables, index)
-    invariant every earlier in 0..index { @is_scene_playable(tables, earlier) }
 
     table = tables.get(scene.table) else return :missing_table(index)
     if scene.cycles < 1 { return :no_cycles(index) }

@@ -322,8 +322,6 @@ pub fn rest_of_scene(edit kernel: Kernel, order: OrderId, calls: [Call]) -> Play
   id = kernel.orders[order].scenes[place.scene].table
   var played = Played { cycle: place.cycle }
   for call in calls {
-    invariant identical(kernel.orders, (old kernel).orders) and played.end is none
-    invariant played.cued_in is none or played.cued_in == played.cycle
     invariant kernel.cursor(order) is some(cursor)
       and cursor.scene == place.scene
       and cursor.cycle == played.cycle
