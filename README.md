@@ -39,21 +39,69 @@ fn main() {
 ```
 demo/main.stet adds a drifting clock, a lost signal and a switch of tables. To run it, use `stet build demo/main.stet -o tmp/demo && tmp/demo`.
 
+## Running orders
+An order plays a list of scenes, each of which is a table and a number of cycles, and then finishes. Its *plan* has each cycle begin at the order's beginning in show time, plus the written lengths of all the cycles before it. A scene aligns with its planned beginning in place of its table's origin.
+
+```stet
+import theater/showtime { Kernel, Order, Point, Scene, Table }
+
+const walk = 0
+const bow = 1
+const finale = 0  // An order's id is its index in the kernel's list.
+
+fn main() {
+  walking = Table.new(1000, [Point { offset: 0, tasks: [1], max_shorten: 20, max_stretch: 20 }])
+  bowing = Table.new(700, [Point { offset: 100, tasks: [2], max_shorten: 20, max_stretch: 20 }])
+  order = Order {
+    begins: 10_300,
+    scenes: [Scene { table: walk, cycles: 8 }, Scene { table: bow, cycles: 1 }],
+  }
+
+  var kernel = Kernel.with_orders([walking, bowing], [order], signal_timeout: 60_000)
+  kernel.sync(local: 0, show: 16_000)  // The controller was switched on in mid-show.
+  kernel.join(finale, now: 0)
+
+  while kernel.next_alarm() is some(now) {
+    while kernel.poll(now) is some(event) {
+      Console.print("{event.at}: table {event.table}, {event.kind}, {event.alignment}")
+    }
+  }
+}
+```
+```text
+300: table 0, point(0), in_step(0)
+1300: table 0, cycle_end, in_step(0)
+1300: table 0, point(0), in_step(0)
+2300: table 0, switch(1), in_step(0)
+2400: table 1, point(0), in_step(0)
+3000: table 1, finish, in_step(0)
+```
+While an order plays, one of its tables is running and the others are queued, even those whose scenes are over. Nothing can be queued after any of them, and stopping any of them stops the whole order, with no event. Other tables and orders can run beside it.
+
+There are two limits:
+- **A scene that's out by whole cycles counts as in step,** since it's corrected and judged by the nearer alignment around its cycle. Only its slip shows that, so ask `place`.
+- **Joining knows nothing of earlier cues.** It goes by the plan as written, so a controller that joins after a cue has cut a scene is behind those that were cued.
+
 ## Calls
 | Call | What it does |
 |-|-|
 | `Table.new(cycle, points, tolerance, origin)` | Checks a table. It's aligned when its cycles begin a whole number of cycles from `origin` in show time, and in step within `tolerance` of that. Both are 0 if left out, and so are a point's limits. |
 | `Kernel.new(tables, signal_timeout)` | Makes a kernel with every table stopped. A reading is used until it's older than the timeout, but not while it's dated more than the timeout ahead. |
+| `Kernel.with_orders(tables, orders, signal_timeout)` | The same, with orders. It's refused if one has no scenes, names a missing table, has a count below 1, or would end after 4 × 10^18. |
 | `start(id, at)`, `stop(id)` | Begins a stopped table's first cycle at a local time, or stops a table at once. |
-| `aligned_start(id, now)` | The next time at which a table could start already in step, or none without a signal. |
+| `aligned_start(id, now)` | The next time at which a table could start by itself already in step, or none without a signal. |
 | `queue(next, after)` | Has `next` take over when the current cycle of `after` ends. |
+| `start_order(order, at)` | Begins an order's first scene at a local time, with or without a signal. All of its tables have to be stopped. |
+| `join(order, now)` | Starts an order, already aligned, at the first cycle whose planned beginning isn't before show time now. It needs a signal too. |
+| `cue(order)` | Makes the current cycle the last of its scene. Later scenes move up in the plan, until the order finishes or is stopped. |
+| `place(order, now)` | A playing order's `scene` and `cycle`, counted from 0. With a signal it has the `slip`: how early its pending alarm is against the plan, not taken around the cycle. |
 | `sync(local, show)`, `drop_signal()` | Records a reading of the show's clock, or forgets it. |
-| `alarm(id)`, `next_alarm()` | A table's one pending alarm, or the earliest of them all. Ask again after `poll`, `start` or `stop`. |
-| `poll(now)` | The next event that's due: a `point`, a `cycle_end` or a `switch`. It has the table's `alignment`, and the `correction` to the wait that follows. You may make any other call between polls. |
+| `alarm(id)`, `next_alarm()` | A table's one pending alarm, or the earliest of them all. Ask again after `poll`, `start`, `start_order`, `join` or `stop`. |
+| `poll(now)` | The next event that's due: a `point`, a `cycle_end`, a `switch` or an order's `finish`. It has the table's `alignment`, and the `correction` to the wait that follows. You may make any other call between polls. |
 | `tasks(event)` | The tasks that an event activates. |
 | `status(id, now)`, `is_in_step(id, now)` | Whether a table is stopped, queued or running, and how it compares with show time, going by its pending alarm and how overdue that is. |
 
-A controller that wakes late should poll until there's no event before it calls `queue`. Otherwise the switch can come at a cycle's end that's already past, and the new table's missed points all play at once.
+A controller that wakes late should poll until there's no event before it calls `queue` or `cue`. Otherwise the switch can come at a cycle's end that's already past, and the new table's missed points all play at once.
 
 A call that's given `now` doesn't use a reading whose local time is more than the timeout after `now`, and answers as it does without a signal. One that's exactly the timeout ahead is used. The reading isn't forgotten, so it counts once the clock comes that near. `poll` goes by its `now` for this, so a controller that wakes late, takes a reading and then polls has all of its missed events corrected.
 
@@ -63,42 +111,49 @@ Both clocks count the same ticks, of a length that you choose, from 0 to 4 × 10
 
 ## What's proved
 **Points and gaps**
-- A table that's started reaches its first point at that point's offset. Whatever calls come in between, short of stopping the table, each point is then followed by the next one in its table, or after the last by the first of the next cycle. The gap between them is within its limits and at least a tick long. That includes the gap across a switch.
-- A point activates just the tasks that it lists. The end of a cycle and a switch activate none.
-- A queued table's cycle begins at the very time that the current one ends, unless it's replaced or one of the two is stopped.
+- A table that's started reaches its first point at that point's offset. Whatever calls come in between, short of stopping the table or its order, each point is then followed by the next one in its table, or after the last by the first of the next cycle, unless its order finishes there. The gap between them is within its limits and at least a tick long. That includes the gap across a switch.
+- A point activates just the tasks that it lists. The end of a cycle, a switch and a finish activate none.
+- A table that's queued by `queue` begins at the very time that the current cycle ends, unless it's replaced or one of the two is stopped.
+
+**Orders**
+- Whatever calls come in between, short of stopping the order, a scene ends after exactly its cycles, counting from where it was joined, or else with the cycle of its first cue. The next scene begins at that very time, from its first cycle. After the last there's a finish, and all of the order's tables are stopped.
+- A started order's first scene is planned for the order's beginning, and each later one for when the last cycle that was played was planned to end. A scene is corrected and judged against that.
+- `place` gives the current scene and cycle exactly while the order plays, and the slip exactly when there's also a usable reading. Going by the same reading, a poll changes the slip only by the correction that it reports for that order, so a switch never does. Nor does a cue. An order whose slip is 0 gets no correction, and none of its events is out of step.
+- A join begins at the first cycle of the written plan that isn't past, no earlier than `now`, and with a slip of 0.
+- A playing order holds all of its tables, and just one of them is running. Stopping any of them stops them all. Starting, joining, cueing or stopping an order moves no other order, and no table outside it.
 
 **Corrections**
-- A correction goes toward the nearer alignment, as the latest reading shows it, and never past it. The wait that follows changes, and the error shrinks, by just the amount that was reported. A switch changes no wait, and reports 0.
+- A correction goes toward the nearer alignment, as the latest reading shows it, and never past it. The wait that follows changes, and the error shrinks, by just the amount that was reported. A switch or a finish changes no wait, and reports 0.
 - While one reading stays fresh, isn't too far ahead for any poll, and the table isn't switched, each gap takes as much of the error as its limit allows. That includes the gap across a cycle's end.
-- A table that starts when `aligned_start` says has no error, going by the same reading.
+- A table that starts by itself when `aligned_start` says has no error, going by the same reading.
 
 **The signal, and what's reported**
 - A reading is fresh until it's older than the timeout that the kernel was made with, or is replaced or dropped. No call changes that timeout.
-- A reading also counts as fresh before it was taken, unless it's dated more than the timeout after the `now` that a call is given. Then `poll`, `status`, `is_in_step` and `aligned_start` answer just as they would with no reading, and the reading is kept.
+- A reading also counts as fresh before it was taken, unless it's dated more than the timeout after the `now` that a call is given. Then `poll`, `status`, `is_in_step` and `aligned_start` answer just as they would with no reading, `join` is refused, `place` gives no slip, and the reading is kept.
 - Without a fresh reading, tables run on with no corrections, and none is reported in step. With one, an event, `status` and `is_in_step` say that a running table is in step exactly when its error is within the tolerance. An event is judged at the time that it was due, by the reading that's held when it's polled. So an event from an outage can be reported in step, if it's only polled after the signal has returned.
 - The error that `status` reports is the alarm's own or, if it's farther from 0, that of playing an overdue alarm at `now`. A table isn't in step if that would be later than its tolerance allows, and being overdue never puts one in step.
 - `status` says `stopped`, `queued` or `running` exactly when the table is.
 
 **Alarms**
-- A running table has one alarm, which only its own event or stopping it can change. `poll` reports the earliest exactly when it's due, and of those that tie, the one whose table has the lowest id.
+- A running table has one alarm, which only its own event, or stopping it or its order, can change. `poll` reports the earliest exactly when it's due, and of those that tie, the one whose table has the lowest id.
 - `poll` never sets an alarm earlier than the event that it reports. Polling until there's no event always ends, with nothing left overdue.
 
 **Refusals and resources**
-- A table is refused exactly when it has no points, they're out of order or outside its cycle, or a gap could be shortened to nothing. `start` and `queue` are refused exactly as NOTES.md says, and then change nothing. Every refusal gives a reason that's true.
-- Given valid arguments, `Table.new`, `Kernel.new` and every call on a kernel return, with no panic, and no sum overflows. No call on a kernel uses the heap.
+- A table is refused exactly when it has no points, they're out of order or outside its cycle, or a gap could be shortened to nothing. An order is refused exactly as the table of calls says. `start`, `queue`, `start_order` and `join` are refused exactly as NOTES.md says, and `cue` exactly when the order isn't playing, and they then change nothing. Every refusal gives a reason that's true.
+- Given valid arguments, `Table.new`, `Kernel.new`, `Kernel.with_orders` and every call on a kernel return, with no panic, and no sum overflows. No call on a kernel uses the heap.
 
 ## Where the proofs stop
 - They're about the times that events are due, and about show time as the latest reading gives it. Whether that reading is right, and how promptly events are polled, is up to the controller. Only `status` and `is_in_step` show a delay, and only until the event is polled.
 - Valid arguments are checked at run time, with a panic: ids, times and spans in range, a timeout that isn't negative, and an event whose table and point exist for `tasks`.
 - An alarm can fall after the last time that the clock can read, and then can't be polled.
-- The heap isn't checked again in an importer's build or in JavaScript. `Table.new` and `Kernel.new` do allocate.
+- The heap isn't checked again in an importer's build or in JavaScript. Making a table or a kernel does allocate.
 - The rules about several calls, and those about panics and the heap, are in proved.stet. They cover the calls that it makes, so a new call has to be added there.
 
 ## What's only tested
 - That a table with a drifting clock locks on and stays in step, which needs limits and a tolerance that cover the drift over a gap.
-- That `poll` stays quick with 100,000 tables. No limit on a call's time is proved.
-- What's 0 if it's left out, how large a time or a cycle can be, the wording of refusals, which fault is named when a table has several, and the demo.
-- The whole kernel is also compared with a tick-by-tick model, over random tables, commands, readings and stalls.
+- That `poll` stays quick with 100,000 tables or 200,000 scenes, and that a count of 10^15 slows nothing down. No limit on a call's time is proved.
+- What's 0 if it's left out, how large a time or a cycle can be, the wording of refusals, which fault is named when a table or a kernel's orders have several, and the demo.
+- The whole kernel is also compared with a tick-by-tick model, over random tables, orders, commands, readings and stalls.
 
 ## Speed
-`poll` takes time in proportion to the logarithm of the number of tables, and `sync` takes constant time. On one core of a Xeon server, bench/main.stet measures about 20 ns an event for one table, 30 to 50 ns for 64 tables or for a million points, and 200 to 300 ns for 10,000 tables.
+`poll` takes time in proportion to the logarithm of the number of tables, and `sync`, `cue` and `place` take constant time. Starting, joining, stopping or finishing an order also takes time in proportion to its number of scenes, whatever their counts. On one core of a Xeon server, bench/main.stet measures about 20 ns an event for one table, 30 to 50 ns for 64 tables or for a million points, and 200 to 300 ns for 10,000 tables.
