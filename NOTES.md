@@ -1,21 +1,23 @@
 # Notes
 
 ## Open questions
-None.
+- **Should retiming be able to go beyond a gap's limits?** The ticket has it take up the error, and doesn't mention them. SPEC.md and rule 2 say that no gap changes by more than its limit, so retiming stops there, and leaves the rest of the error to later gaps. A walk with limits of 20 that's 100 early is retimed by 20. None of the ticket's cases reaches a limit.
 
 ## Rules that must always hold
 1. No point is ever skipped, repeated or played out of order, whatever the signal does and however late the controller wakes.
-2. No gap is stretched or shortened by more than its limit, including the gap that crosses the end of a cycle.
+2. No gap is stretched or shortened by more than its limit, including the gap that crosses the end of a cycle or a switch. Its corrections and all of its retimings count together.
 3. A table corrects toward the nearer alignment around its cycle, and never past it.
 4. A table that's queued after another starts exactly when the current cycle ends. An order's tables are also reported as queued, and wait for their scenes.
 5. When the signal disappears, the tables keep running, and none says that it's in step.
 6. A running table has exactly one pending alarm, and nothing happens before its alarm.
-7. No call corrects a gap, says that a table is in step, joins an order or gives a slip by a reading that's dated more than the timeout after the time that the call was given.
+7. No call corrects a gap, retimes an alarm, says that a table is in step, joins an order or gives a slip by a reading that's dated more than the timeout after the time that the call was given.
 8. A table isn't in step if playing its overdue event at `now` would be later than its tolerance allows. Being overdue never puts a table in step.
 9. An order plays its scenes in order, each for exactly its cycles, less any cut by a cue or a join, whatever the signal does and however late the controller wakes.
 10. A scene begins exactly when the one before it ends, and the change never alters the slip.
 11. A refused call changes nothing.
 12. No call uses the heap once the kernel is made, or takes longer for a larger count of cycles.
+13. Retiming moves the alarm by exactly its answer, toward alignment and never past it. No other table's alarm moves.
+14. A controller that never retimes gets the same answers as if there were no such call.
 
 ## Other rules
 - A table that's queued by `queue` is aligned with its own `origin` too, so that controllers agree whenever they started. One that takes over away from such a time starts out of step, and then corrects.
@@ -24,12 +26,17 @@ None.
 - At exactly half a cycle from alignment, a table stretches.
 - An error within the tolerance is still corrected. The tolerance only decides what's reported.
 - A table whose alarm isn't overdue is judged by that alarm alone. So it's in step just after a point that was 30 ticks late, if the gap after it takes up all 30.
-- A wait's correction is fixed as it begins, so a new reading never moves a pending alarm. The gap across a cycle's end is two waits, so a reading that comes during the first can change the second.
+- A wait's correction is fixed as it begins, so a new reading never moves a pending alarm until the table is retimed. The gap across a cycle's end is two waits, so a reading that comes during the first can change the second.
 - The latest call of `sync` wins, even if its reading is older, or the show has jumped or rewound. So one that has expired, or is too far ahead, puts out a good signal.
 - A reading that's wrongly dated in the future counts as a signal from a timeout before its date to a timeout after it, unless it's replaced or dropped first.
 - An event is judged by the reading that's held when it's polled. It's corrected if that hadn't expired when the event was due, and isn't too far ahead of the poll's `now`, however late the poll is.
-- The gap after a table's last point is stretched before the cycle's end. It's shortened there too, down to one tick, and the rest of its limit applies after the end.
-- The wait from a start, a join or a switch to the first point is never corrected, however long it is. That includes a switch from a table to itself.
+- `poll` stretches the gap after a table's last point before the cycle's end. It shortens it there too, down to one tick, and the rest of its limit applies after the end.
+- `poll` never corrects the wait from a start, a join or a switch to the first point, however long it is. That includes a switch from a table to itself.
+- Retiming takes up the error that `status` gives, even within the tolerance. It stops short at `now`, at 4 × 10^18, and at the gap's limits. It answers 0 if the table isn't running, there's no usable signal, or the alarm is at or before `now` or after 4 × 10^18.
+- A gap's limits apply to its net change, so a gap that was stretched by 20 can be retimed by -40 if its limits are both 20. After a cycle's end or a switch, retiming has whatever is left of the limits of the last point that was played.
+- The wait after a start or a join follows no point, so it has no limits. Retiming can bring its point before the time that the table was started for.
+- Retiming leaves a cycle's end at least a tick after the last point, so that a queued table never starts on top of it. Nor does it put an alarm before the cycle's end or the switch that began its wait, even if `now` is earlier than that.
+- Retiming makes no event, and no event's correction includes it. Later events and a queued table follow from the moved alarm. An order's slip falls by the answer, and its plan, scene and cycle stay as they were.
 - A `switch` or a `finish` has the alignment of the table that ended, and a correction of 0.
 - The end of a cycle has its own alarm. "The current cycle" is the one whose end `poll` hasn't yet reported, which for a table that's waiting to begin is its first. So a controller that wakes late, and queues or cues before it polls, can get a switch or a finish in the past.
 - A late poll reports every event that was missed, however many there are, with the time that it was due. So does a start in the past. The motors get them all at once, unless the controller drops events by their `at`.
