@@ -91,8 +91,14 @@ Refusal is Shown {
 // An alarm is set at most one stretched gap after a time that the clock can read.
 type Due = Int where 0 <= it <= ticks.max_time + 2 * ticks.max_span
 
+// The times that an alarm can be moved to without taking its gap beyond its limits.
+internal data Window { earliest: Due, latest: Time }
+
+// The wait after a start or a join follows no point, so only the clock's range limits it.
+const any_time = Window { earliest: 0, latest: ticks.max_time }
+
 // A running table is on its way to `stop`, and reaches it at `due`.
-type Run { stop: Size, due: Due, sequel: Sequel }
+type Run { stop: Size, due: Due, window: Window, sequel: Sequel }
 
 // When its cycle ends, a running table repeats, hands over to its successor, or follows its order.
 type Sequel = repeat | successor(TableId) | order(OrderId)
@@ -103,7 +109,29 @@ type State = stopped | queued(TableId) | waiting(OrderId) | running(Run)
 
 // A run whose cycle begins at this time.
 fn Run.new(table: Table, at: Time, sequel: Sequel) -> Run {
-  Run { stop: 0, due: at + table.points[0].offset, sequel }
+  Run { stop: 0, due: at + table.points[0].offset, window: any_time, sequel }
+}
+
+// The run of `next`, which takes over as this one's cycle ends. The gap across the switch keeps to
+// the limits of `table`'s last point.
+fn Run.hand_over(self, table: Table, next: Table, sequel: Sequel) -> Run {
+  proved require @stop <= table.end_stop(), @due <= ticks.max_time
+
+  wait = next.points[0].offset
+  Run { stop: 0, due: @due + wait, window: @next_window(table, wait), sequel }
+}
+
+// The window of the alarm after this one, if the written wait between them is `wait`.
+fn Run.next_window(self, table: Table, wait: Span) -> Window {
+  proved require @stop <= table.end_stop(), @due <= ticks.max_time
+
+  // A point begins a gap. A cycle's end is partway through one, so its window carries on.
+  from = if @stop == table.end_stop() { @window } else { Window { earliest: @due, latest: @due } }
+  leg = table.leg(@stop)
+  Window {
+    earliest: max(from.earliest + wait - leg.max_shorten, @due),
+    latest: min(from.latest + wait + leg.max_stretch, ticks.max_time),
+  }
 }
 
 // The playing order that a table in this state is in, if it's in one.
@@ -269,13 +297,13 @@ pub fn Kernel.start(edit self, id: TableId, at: Time) fails Refusal {
   claim every other in 0..@tables.size { other == id or @states[other] == old @states[other] }
 
   if @states[id] is not :stopped { fail :not_stopped(id) }
-  @begin(id, at)
+  @begin(id, Run.new(@tables[id], at, :repeat))
 }
 
-fn Kernel.begin(edit self, id: TableId, at: Time) {
+fn Kernel.begin(edit self, id: TableId, run: Run) {
   proved require id < @tables.size and @states[id] is :stopped
+  proved require run.stop == 0 and run.sequel is :repeat
 
-  run = Run.new(@tables[id], at, :repeat)
   @states[id] = :running(run)
   @alarms.set(id, run.due)
 }
@@ -365,8 +393,10 @@ fn Kernel.begin_order(edit self, order: OrderId, cursor: Cursor, at: Time) {
 }
 
 // Ends the scene that the order is playing, and begins the next at the same time, if there is one.
-fn Kernel.end_scene(edit self, order: OrderId, cursor: Cursor, at: Time) -> EventKind {
+fn Kernel.end_scene(edit self, order: OrderId, cursor: Cursor) -> EventKind {
   proved require @cursor(order) == cursor
+  proved require @run_of(@orders[order].scenes[cursor.scene].table) is some(run)
+    and run.due <= ticks.max_time
 
   next = @orders[order].next_scene(@tables, cursor) else {
     @stop_order(order)
@@ -374,11 +404,12 @@ fn Kernel.end_scene(edit self, order: OrderId, cursor: Cursor, at: Time) -> Even
   }
 
   ended = @orders[order].scenes[cursor.scene].table
+  :running(ending) = @states[ended] else panic("the current scene's table is running")
   @states[ended] = :waiting(order)
   @alarms.clear(ended)
 
   id = @orders[order].scenes[next.scene].table
-  run = Run.new(@tables[id], at, :order(order))
+  run = ending.hand_over(@tables[ended], @tables[id], :order(order))
   @cursors[order] = next
   @states[id] = :running(run)
   @alarms.set(id, run.due)
@@ -526,7 +557,7 @@ pub fn Kernel.stop(edit self, id: TableId) {
 }
 
 // Records that the show's clock read `show` when the controller's read `local`, in place of any
-// earlier reading. It moves no alarm: each wait is corrected as it begins.
+// earlier reading. It moves no alarm: each wait is corrected as it begins, or by `retime`.
 pub fn Kernel.sync(edit self, local: Time, show: Time) {
   claim @signal.latest == Reading { local, show } and @states == old @states
 
@@ -538,6 +569,22 @@ pub fn Kernel.drop_signal(edit self) {
   claim @signal.latest is none and @states == old @states
 
   @signal.latest = none
+}
+
+// Moves a table's pending alarm to take up the error that `status` gives, and returns how much
+// later that made it. The move stops short at `now`, at the clock's last time, and at the limits of
+// the gap that the table is in. An alarm that's already due, or that the clock can't reach, stays.
+pub fn Kernel.retime(edit self, id: TableId, now: Time) -> Int {
+  require id < @tables.size
+
+  :running(run) = @states[id] else return 0
+  if run.due <= now or run.due > ticks.max_time { return 0 }
+  lead = @signal.lead(now, now) else return 0
+  error = @tables[id].error_at(@origin(id), run.stop, run.due + lead)
+  due = (run.due + error).clamp(max(now, run.window.earliest), run.window.latest)
+  @states[id] = :running(Run { ..run, due })
+  @alarms.set(id, due)
+  due - run.due
 }
 
 // Whether a table is running, and if so how its pending alarm compares with show time. If that's
@@ -747,15 +794,16 @@ pub fn Kernel.poll(edit self, now: Time) -> Event? {
   alignment = run.alignment(table, origin, @signal.lead(run.due, now), run.due)
   is_end = run.stop == table.end_stop()
   if is_end and run.sequel is :successor(next) {
+    next_run = run.hand_over(table, @tables[next], :repeat)
     @stop(id)
-    @begin(next, run.due)
+    @begin(next, next_run)
     return Event { table: id, at: run.due, kind: :switch(next), alignment, correction: 0 }
   }
 
   if is_end and run.sequel is :order(order) {
     cursor = @playing(order)
     if @orders[order].is_last_cycle(cursor) {
-      kind = @end_scene(order, cursor, run.due)
+      kind = @end_scene(order, cursor)
       return Event { table: id, at: run.due, kind, alignment, correction: 0 }
     }
 
@@ -773,7 +821,8 @@ pub fn Kernel.poll(edit self, now: Time) -> Event? {
   due = run.due + leg.length + correction
   kind: EventKind = if is_end { :cycle_end } else { :point(run.stop) }
   event = Event { table: id, at: run.due, kind, alignment, correction }
-  @states[id] = :running(Run { ..run, stop: table.stop_after(run.stop), due })
+  window = run.next_window(table, leg.length)
+  @states[id] = :running(Run { ..run, stop: table.stop_after(run.stop), due, window })
   @alarms.set(id, due)
   event
 }

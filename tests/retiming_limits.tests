@@ -1,0 +1,72 @@
+// Retiming keeps to a gap's limits, and shares them with the corrections that `poll` makes.
+
+import showtime { Kernel, Table }
+import ./helpers { describe, events_until, marching, no_timeout, order, point }
+
+// Takes a reading that has the show `lead` ahead of the controller, and retimes the table.
+fn retime_by(edit kernel: Kernel, id: Int, now: Int, lead: Int) -> Int {
+  kernel.sync(now, 10_000 + now + lead)
+  kernel.retime(id, now)
+}
+
+test "a gap is retimed as far as its limit, however often it's asked" {
+  (lead, moved) = each((-100, 20), (100, -20))
+  var kernel = marching(no_timeout)
+  _ = kernel.poll(0)
+  expect retime_by(edit kernel, 0, 100, lead) == moved
+  expect retime_by(edit kernel, 0, 101, lead) == 0
+  expect retime_by(edit kernel, 0, 102, -lead) == -2 * moved
+}
+
+test "a gap's correction counts against its limit" {
+  var kernel = marching(no_timeout)
+  kernel.sync(0, 15)
+  expect kernel.poll(0)?.correction == -15
+  expect retime_by(edit kernel, 0, 100, 100) == -5
+  expect kernel.poll(480).map(describe) == "480 point(1) out_of_step(-80) -20"
+}
+
+test "the wait after a start has no limits" {
+  (lead, moved) = each((-500, 500), (499, -499))
+  var kernel = marching(no_timeout, from: 1000)
+  expect retime_by(edit kernel, 0, 0, lead) == moved
+}
+
+type Ending = repeat | queued | scene
+
+// Table 0 has just played its point at `offset`, of a cycle of 1000, and the gap after that can
+// lose 20 ticks or gain 30. Table 1 has a point at 200, with far wider limits.
+fn in_last_gap(offset: Int, ending: Ending) -> Kernel {
+  tables = [Table.new(1000, [point(offset, 20, 30)]), Table.new(1000, [point(200, 500, 500)])]
+  var kernel = Kernel.with_orders(tables, [order(0, [(0, 1), (1, 1)])], no_timeout)
+  if ending is :scene { kernel.start_order(0, 0) } else { kernel.start(0, 0) }
+  if ending is :queued { kernel.queue(1, after: 0) }
+  _ = kernel.poll(offset)
+  kernel
+}
+
+test "the waits on both sides of a cycle's end or a switch share the last point's limits" {
+  ending = each(Ending.all)
+  (lead, rest) = each((100, -12), (-100, 38))
+  var kernel = in_last_gap(200, ending)
+  expect retime_by(edit kernel, 0, 900, 8) == -8
+  expect events_until(edit kernel, 1000).map(event => event.at) == [992]
+
+  id = if ending is :repeat { 0 } else { 1 }
+  expect retime_by(edit kernel, id, 1000, lead) == rest
+  expect kernel.alarm(id) == 1192 + rest
+}
+
+test "a cycle's end stays a tick after the last point, and the rest of the limit comes after it" {
+  var kernel = in_last_gap(995, :repeat)
+  expect retime_by(edit kernel, 0, 995, 100) == -4
+  expect kernel.poll(996).map(describe) == "996 cycle_end out_of_step(-96) -16"
+  expect retime_by(edit kernel, 0, 996, 100) == 0 and kernel.alarm(0) == 1975
+}
+
+test "a stale now doesn't put a point before the end of the cycle that came before it" {
+  var kernel = Kernel.new([Table.new(1000, [point(5, 20, 20)])], no_timeout)
+  kernel.start(0, 0)
+  _ = events_until(edit kernel, 1000)
+  expect retime_by(edit kernel, 0, 900, 100) == -5 and kernel.alarm(0) == 1000
+}
