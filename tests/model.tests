@@ -1,5 +1,6 @@
 // Compares the kernel with a slow model, which counts down tick by tick, finds the nearer alignment
-// by searching, and corrects a wait one tick at a time. It lists every cycle of an order.
+// by searching, and corrects or retimes a wait one tick at a time. It lists every cycle of an
+// order.
 
 import random { Rng }
 import showtime { Alignment, Event, Kernel, Order, Place, Point, Refusal, Scene, Status, Table }
@@ -11,9 +12,12 @@ const signal_timeout = 40
 
 data Plan { cycle: Int, points: List<Point>, tolerance: Int, origin: Int }
 
+// The gap that began when `point` was played at `began`, and how much it has been changed so far.
+data Gap { point: Point, began: Int, change: Int = 0 }
+
 // `next` is the index of a point, or the number of points for the end of the cycle. `wait` is
-// negative once that's overdue.
-data Playing { next: Int, wait: Int, successor: Int? = none }
+// negative once that's overdue. There's no gap until a point has been played.
+data Playing { next: Int, wait: Int, successor: Int? = none, gap: Gap? = none }
 
 data Cycle { scene: Int, number: Int, table: Int }
 
@@ -44,8 +48,8 @@ fn Model.is_queued(self, id: Int) -> Bool {
 
 fn Model.is_stopped(self, id: Int) -> Bool { @playing[id] is none and not @is_queued(id) }
 
-fn Model.start(edit self, id: Int, delay: Int) {
-  @playing[id] = Playing { next: 0, wait: delay + @plans[id].points[0].offset }
+fn Model.start(edit self, id: Int, delay: Int, gap: Gap? = none) {
+  @playing[id] = Playing { next: 0, wait: delay + @plans[id].points[0].offset, gap }
 }
 
 fn Model.stop(edit self, id: Int) {
@@ -184,7 +188,7 @@ fn Model.poll(edit self, delay: Int = 0) -> Event? {
   is_end = playing.next == plan.points.size
   if is_end and playing.successor is some(next) {
     @playing[id] = none
-    @start(next, playing.wait)
+    @start(next, playing.wait, playing.gap)
     return Event { table: id, at, kind: :switch(next), alignment, correction: 0 }
   }
 
@@ -198,7 +202,7 @@ fn Model.poll(edit self, delay: Int = 0) -> Event? {
     @performances[order] = Performance { ..performance, current: performance.current + 1 }
     if following.number == 0 {
       @playing[id] = none
-      @start(following.table, playing.wait)
+      @start(following.table, playing.wait, playing.gap)
       return Event { table: id, at, kind: :switch(following.table), alignment, correction: 0 }
     }
   }
@@ -220,7 +224,14 @@ fn Model.poll(edit self, delay: Int = 0) -> Event? {
     }
   }
 
-  @playing[id] = Playing { ..playing, next, wait: playing.wait + written + correction }
+  gap = if is_end { playing.gap else panic("a point came first") } else { Gap { point, began: at } }
+  @playing[id] = Playing {
+    ..playing,
+    next,
+    wait: playing.wait + written + correction,
+    gap: Gap { ..gap, change: gap.change + correction },
+  }
+
   Event {
     table: id,
     at,
@@ -228,6 +239,28 @@ fn Model.poll(edit self, delay: Int = 0) -> Event? {
     alignment,
     correction,
   }
+}
+
+fn Model.retime(edit self, id: Int) -> Int {
+  var playing = @playing[id] else return 0
+  if playing.wait <= 0 { return 0 }
+  :running(alignment) = @status(id) else panic("it's running")
+  error = alignment.error() else return 0
+  step = error.sign()
+  var moved = 0
+  while moved != error and playing.wait + step >= 0 {
+    if edit playing.gap is some(gap) {
+      is_allowed = -gap.point.max_shorten <= gap.change + step <= gap.point.max_stretch
+      if not is_allowed or @now + playing.wait + step <= gap.began { break }
+      gap.change += step
+    }
+
+    playing.wait += step
+    moved += step
+  }
+
+  @playing[id] = playing
+  moved
 }
 
 fn random_plan(edit rng: Rng) -> Plan {
@@ -336,6 +369,20 @@ fn direct_in_both(edit kernel: Kernel, edit model: Model, edit rng: Rng) {
   }
 }
 
+// Retimes most of the tables, often just after the show has jumped.
+fn retime_in_both(edit kernel: Kernel, edit model: Model, edit rng: Rng) {
+  if rng.below(2) == 0 {
+    show = rng.below(500)
+    kernel.sync(model.now, show)
+    model.show = show
+    model.silent_for = 0
+  }
+
+  for id in 0..table_count {
+    if rng.below(4) > 0 { expect kernel.retime(id, model.now) == model.retime(id) }
+  }
+}
+
 fn queue_in_both(edit kernel: Kernel, edit model: Model, next: Int, after: Int) {
   if model.order_of(after) is not none {
     expect kernel.queue(next, after) fails :in_order(after)
@@ -357,6 +404,7 @@ fn queue_in_both(edit kernel: Kernel, edit model: Model, next: Int, after: Int) 
 
 test "the kernel agrees with the model" (seed: Int) {
   has_orders = each(false, true)
+  retimes = each(false, true)
   var rng = random.new(seed)
   plans = List.filled_by(table_count, _ => random_plan(edit rng))
   tables = plans.map(plan => Table.new(plan.cycle, plan.points, plan.tolerance, plan.origin))
@@ -375,7 +423,9 @@ test "the kernel agrees with the model" (seed: Int) {
   }
 
   for _ in 0..300 {
-    if has_orders and rng.below(3) > 0 {
+    if retimes and rng.below(4) == 0 {
+      retime_in_both(edit kernel, edit model, edit rng)
+    } else if has_orders and rng.below(3) > 0 {
       direct_in_both(edit kernel, edit model, edit rng)
     } else {
       act_in_both(edit kernel, edit model, edit rng)
