@@ -3,6 +3,7 @@
 
 import ./orders { Cursor }
 import ./showtime { Event, Kernel, Order, OrderId, Point, Span, Table, TableId, Time }
+import ./ticks { max_time }
 
 pub type Call =
   | poll(Time)
@@ -14,6 +15,7 @@ pub type Call =
   | start_order(OrderId, Time)
   | join(OrderId, Time)
   | cue(OrderId)
+  | retime(TableId, Time)
 
 // Any table is either made or refused, however many points it has.
 pub fn make_table(cycle: Span, points: [Point], tolerance: Span, origin: Time) -> Table {
@@ -47,7 +49,7 @@ pub fn make_kernel_with_orders(tables: [Table], orders: [Order], signal_timeout:
 pub fn perform(edit kernel: Kernel, call: Call) -> Event? {
   require match call {
     :poll(_) | :sync(_, _) | :drop_signal => true
-    :start(id, _) | :stop(id) => id < kernel.tables.size
+    :start(id, _) | :stop(id) | :retime(id, _) => id < kernel.tables.size
     :queue(next, after) => next < kernel.tables.size and after < kernel.tables.size
     :start_order(order, _) | :join(order, _) | :cue(order) => order < kernel.orders.size
   }
@@ -64,10 +66,18 @@ pub fn perform(edit kernel: Kernel, call: Call) -> Event? {
   claim call is :sync(_, _) | :drop_signal or kernel.reading() == before.reading()
   claim if result is some(event) { call is :poll(_) and event.table < kernel.tables.size }
 
-  // A running table is left alone by any call that doesn't stop it or report its event.
+  // A running table is left alone by any call that doesn't stop it or report its event, except that
+  // retiming it moves its alarm within its window.
   claim every id in 0..kernel.tables.size {
     if before.next_stop(id) is not none and not stops(before, call, id) and result?.table != id {
-      kernel.keeps_place(id, before) and kernel.aligns_with(id) == before.aligns_with(id)
+      kernel.aligns_with(id) == before.aligns_with(id)
+        and if retimes(call, id) {
+          kernel.next_stop(id) == before.next_stop(id)
+            and kernel.window(id) == before.window(id)
+            and (kernel.alarm(id) == before.alarm(id) or is_in_window(kernel, id))
+        } else {
+          kernel.keeps_place(id, before)
+        }
     }
   }
 
@@ -86,6 +96,7 @@ pub fn perform(edit kernel: Kernel, call: Call) -> Event? {
   }
 
   claim if result is some(event) and call is :poll(now) { is_step(before, event, now, kernel) }
+  claim if result is some(event) { kernel.leaves_window(before, event) }
 
   match call {
     :poll(now) => return kernel.poll(now)
@@ -97,6 +108,7 @@ pub fn perform(edit kernel: Kernel, call: Call) -> Event? {
     :start_order(order, at) => kernel.start_order(order, at) catch _ {}
     :join(order, now) => kernel.join(order, now) catch _ {}
     :cue(order) => kernel.cue(order) catch _ {}
+    :retime(id, now) => _ = kernel.retime(id, now)
   }
 
   none
@@ -172,7 +184,7 @@ pub fn starts_in_step(edit kernel: Kernel, id: TableId, now: Time) -> Bool {
 
 // A reading that's dated more than the timeout after `now` is no better than none. Each call that's
 // given `now` answers as it would if the signal had been dropped, and leaves the same alarm. The
-// claims on `join` and `place` say the same of those.
+// claims on `join`, `place` and `retime` say the same of those.
 pub fn ignores_reading(kernel: Kernel, local: Time, show: Time, id: TableId, now: Time) -> Bool {
   require id < kernel.tables.size
 
@@ -234,7 +246,8 @@ pub fn successive_points(edit kernel: Kernel, now: Time, calls: [Call]) -> (Even
   none
 }
 
-// Like `successive_points`, for a gap that isn't disturbed by a switch or by news of the signal.
+// Like `successive_points`, for a gap that isn't disturbed by a switch, a retiming or news of the
+// signal.
 pub fn steady_gap(edit kernel: Kernel, now: Time, calls: [Call]) -> (Event, Event)? {
   // It's news too if the reading is too far ahead for some of the polls, and not for others.
   proved require every call in calls {
@@ -272,6 +285,7 @@ pub fn steady_gap(edit kernel: Kernel, now: Time, calls: [Call]) -> (Event, Even
     }
 
     if call is :sync(_, _) | :drop_signal or stops(kernel, call, first.table) { return none }
+    if retimes(call, first.table) { return none }
     event = perform(edit kernel, call) else continue
     if event.table != first.table { continue }
     match event.kind {
@@ -375,6 +389,14 @@ fn stops(kernel: Kernel, call: Call, id: TableId) -> Bool {
   other == id or kernel.are_in_one_order(other, id)
 }
 
+fn retimes(call: Call, id: TableId) -> Bool { call is :retime(other, _) and other == id }
+
+spec fn is_in_window(kernel: Kernel, id: Size) -> Bool {
+  kernel.window(id) is some(window)
+    and kernel.alarm(id) is some(due)
+    and window.earliest <= due <= window.latest
+}
+
 // What the laws need of `poll`'s claims, about the table whose event it reported.
 spec fn is_step(before: Kernel, event: Event, now: Time, after: Kernel) -> Bool {
   id = event.table
@@ -431,28 +453,35 @@ spec fn is_on_course(kernel: Kernel, first: Event, from: Size, now: Time) -> Boo
     and kernel.is_off_by(first.table, error - change)
 }
 
-// Table `id` is partway through the gap that began with the event `first`, at point `from`.
+// Table `id` is partway through the gap that began with the event `first`, at point `from`. Its
+// alarm is within the gap's limits, and so is any time that it could be retimed to.
 spec fn is_in_gap(kernel: Kernel, id: Size, first: Event, from: Size) -> Bool {
-  if id >= kernel.tables.size or first.table >= kernel.tables.size { return false }
-  table = kernel.tables[first.table]
-  point = table.points.get(from) else return false
+  written = written_wait(kernel, id, first, from) else return false
+  point = kernel.tables[first.table].points[from]
   due = kernel.alarm(id) else return false
-  waited = due - first.at
-  tail = table.cycle - point.offset
-  if table.points.get(from + 1) is some(next) {
-    id == first.table
-      and kernel.next_stop(id) == from + 1
-      and waited > 0
-      and -point.max_shorten <= waited - (next.offset - point.offset) <= point.max_stretch
-  } else if kernel.next_stop(id) == 0 {
-    waited > 0
-      and -point.max_shorten
-        <= waited - (tail + kernel.tables[id].points[0].offset)
-        <= point.max_stretch
+  window = kernel.window(id) else return false
+  earliest = first.at + max(1, written - point.max_shorten)
+  latest = first.at + written + point.max_stretch
+  earliest <= due <= latest
+    and window.latest == min(latest, max_time)
+    and if kernel.next_stop(id) == 0 {
+      window.earliest >= earliest
+    } else {
+      window.earliest == earliest
+    }
+}
+
+// The written distance from the event `first`, at point `from`, to table `id`'s next stop. It's
+// none if that stop isn't in the gap after the point.
+spec fn written_wait(kernel: Kernel, id: Size, first: Event, from: Size) -> Int? {
+  if id >= kernel.tables.size or first.table >= kernel.tables.size { return none }
+  table = kernel.tables[first.table]
+  point = try table.points.get(from)
+  if from + 1 == table.points.size and kernel.next_stop(id) == 0 {
+    table.cycle - point.offset + kernel.tables[id].points[0].offset
+  } else if id == first.table and kernel.next_stop(id) == from + 1 {
+    (table.points.get(from + 1)?.offset else table.cycle) - point.offset
   } else {
-    id == first.table
-      and kernel.next_stop(id) == table.points.size
-      and waited > 0
-      and -point.max_shorten <= waited - tail <= point.max_stretch
+    none
   }
 }

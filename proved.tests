@@ -18,12 +18,13 @@ fn before_last_point(signal_timeout: Int) -> Kernel {
 
 fn length(gap: (Event, Event)?) -> Int? { gap.map(((first, second)) => second.at - first.at) }
 
-test "a gap is followed across a cycle's end, a new reading or a switch" {
+test "a gap is followed across a cycle's end, a new reading, a retiming or a switch" {
   (call, expected) = each(
     (Call.start(1, 90), 35),
     (Call.sync(95, 65), 41),
     (Call.drop_signal, 41),
     (Call.queue(1, 0), 21),
+    (Call.retime(0, 95), 35),
   )
 
   var kernel = before_last_point(1000)

@@ -99,6 +99,7 @@ const any_time = Window { earliest: 0, latest: ticks.max_time }
 
 // A running table is on its way to `stop`, and reaches it at `due`.
 type Run { stop: Size, due: Due, window: Window, sequel: Sequel }
+  claim @window.earliest <= @due and min(@due, ticks.max_time) <= @window.latest
 
 // When its cycle ends, a running table repeats, hands over to its successor, or follows its order.
 type Sequel = repeat | successor(TableId) | order(OrderId)
@@ -172,7 +173,7 @@ pub type Kernel {
   claim every method except [sync, drop_signal] { @signal == old @signal }
 
   // No other call, even one that's added later, can move a running table or call off a switch.
-  claim every method except [poll, stop, end_scene, stop_order] {
+  claim every method except [poll, stop, retime, end_scene, stop_order] {
     every id in 0..@tables.size { (old self).run_of(id) is none or @keeps_place(id, old self) }
   }
 
@@ -293,7 +294,7 @@ pub fn Kernel.start(edit self, id: TableId, at: Time) fails Refusal {
   require id < @tables.size
 
   claim if old @states[id] is :stopped { succeeds } else { fails :not_stopped(id) }
-  claim if succeeds { @begins_at(id, at) } else { identical(self, old self) }
+  claim if succeeds { @starts_at(id, at) } else { identical(self, old self) }
   claim every other in 0..@tables.size { other == id or @states[other] == old @states[other] }
 
   if @states[id] is not :stopped { fail :not_stopped(id) }
@@ -320,7 +321,7 @@ pub fn Kernel.start_order(edit self, order: OrderId, at: Time) fails Refusal {
 
   claim if succeeds {
     @cursor(order) == Cursor { scene: 0, cycle: 0, origin: @orders[order].begins, is_cued: false }
-      and @begins_at(@orders[order].scenes[0].table, at)
+      and @starts_at(@orders[order].scenes[0].table, at)
       and @changes_only(order, old self)
   } else {
     identical(self, old self)
@@ -349,7 +350,7 @@ pub fn Kernel.join(edit self, order: OrderId, now: Time) fails Refusal {
         succeeds
           and @cursor(order) == first
           and at >= now
-          and @begins_at(@orders[order].scenes[first.scene].table, at)
+          and @starts_at(@orders[order].scenes[first.scene].table, at)
       }
     } else {
       fails :no_cycle_left(order)
@@ -577,6 +578,44 @@ pub fn Kernel.drop_signal(edit self) {
 pub fn Kernel.retime(edit self, id: TableId, now: Time) -> Int {
   require id < @tables.size
 
+  spec before = old self
+
+  // It takes up as much of the error as it can, or else does nothing.
+  claim if before.run_of(id) is some(run)
+      and now < run.due <= ticks.max_time
+      and @has_signal(now, now) {
+    before.status(id, now) is :running(alignment)
+      and alignment.error() is some(error)
+      and run.due + result
+        == max(max(now, run.window.earliest), min(run.due + error, run.window.latest))
+  } else {
+    result == 0 and identical(self, before)
+  }
+
+  // The alarm moves by exactly the answer, and nothing else moves at all.
+  claim @run_of(id)
+    == if before.run_of(id) is some(run) { Run { ..run, due: run.due + result } } else { none }
+
+  claim every other in 0..@tables.size { other == id or @states[other] == before.states[other] }
+  claim @cursors == before.cursors
+
+  // It goes toward the nearer alignment and never past it, and the error shrinks by the answer.
+  claim every error: Int {
+    if before.is_off_by(id, error) {
+      min(0, error) <= result <= max(0, error) and @is_off_by(id, error - result)
+    }
+  }
+
+  // It never makes an alarm overdue, or puts one where the clock can't reach it.
+  claim if result != 0 { @alarm(id) is some(due) and now <= due <= ticks.max_time }
+
+  // Its order's slip falls by the answer, and no other's changes.
+  claim every order in 0..@orders.size {
+    if before.slip(order) is some(slip) {
+      @slip(order) == if @order_of(id) == order { slip - result } else { slip }
+    }
+  }
+
   :running(run) = @states[id] else return 0
   if run.due <= now or run.due > ticks.max_time { return 0 }
   lead = @signal.lead(now, now) else return 0
@@ -765,6 +804,9 @@ pub fn Kernel.poll(edit self, now: Time) -> Event? {
       and @begins_at(event.table, event.at + event.correction)
   }
 
+  // The next alarm can be retimed within the limits of the gap that it's in.
+  claim if result is some(event) { @leaves_window(before, event) }
+
   // A switch or a finish changes no wait, so it reports no correction.
   claim if result is some(event) and event.kind is :switch(_) | :finish { event.correction == 0 }
 
@@ -914,9 +956,40 @@ internal spec fn Kernel.begins_at(self, id: Int, at: Int) -> Bool {
   @run_of(id) is some(run) and run.stop == 0 and run.due == at + @tables[id].points[0].offset
 }
 
-// The table has the same next stop and alarm as it had before.
+// Like `begins_at`, for a wait that can be retimed to any time that the clock can read.
+spec fn Kernel.starts_at(self, id: Int, at: Int) -> Bool {
+  @begins_at(id, at) and @window(id) == Window { earliest: 0, latest: ticks.max_time }
+}
+
+internal spec fn Kernel.window(self, id: Int) -> Window? { @run_of(id)?.window }
+
+// A point's limits give the next alarm its window, which leaves a tick after the point. The end of
+// a cycle passes its own window on, with the part of the limit that didn't fit before it.
+internal spec fn Kernel.leaves_window(self, before: Kernel, event: Event) -> Bool {
+  if event.kind is :finish { return true }
+  table = @tables[event.table]
+  id = if event.kind is :switch(next) { next } else { event.table }
+  window = @window(id) else return false
+  if event.kind is :point(index) {
+    point = table.points[index]
+    distance = (table.points.get(index + 1)?.offset else table.cycle) - point.offset
+    return window.earliest == event.at + max(1, distance - point.max_shorten)
+      and window.latest == min(event.at + distance + point.max_stretch, ticks.max_time)
+  }
+
+  was = before.window(event.table) else return false
+  last = table.points[table.points.size - 1]
+  spare = max(0, last.max_shorten - (table.cycle - last.offset - 1))
+  wait = @tables[id].points[0].offset
+  window.earliest == max(event.at, was.earliest + wait - spare)
+    and window.latest == min(was.latest + wait, ticks.max_time)
+}
+
+// The table has the same next stop, alarm and window as it had before.
 internal spec fn Kernel.keeps_place(self, id: Int, before: Kernel) -> Bool {
-  @next_stop(id) == before.next_stop(id) and @run_of(id)?.due == before.run_of(id)?.due
+  @next_stop(id) == before.next_stop(id)
+    and @run_of(id)?.due == before.run_of(id)?.due
+    and @window(id) == before.window(id)
 }
 
 // At least as many as the events that polling could still report by `now`. A table has at most two
