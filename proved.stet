@@ -298,6 +298,56 @@ pub fn steady_gap(edit kernel: Kernel, now: Time, calls: [Call]) -> (Event, Even
   none
 }
 
+// Polls a point, makes any calls at all, and then retimes the gap after that point at `later`.
+// Returns the point and the table that was retimed, or none if the gap had ended, or had an event
+// after `later`.
+pub fn retime_in_gap(
+  edit kernel: Kernel,
+  now: Time,
+  calls: [Call],
+  later: Time,
+) -> (Event, TableId)? {
+  // An alarm that's still to come is left with no error that the gap had room to take up.
+  claim if result is some((first, id)) {
+    first.kind is :point(from)
+      and written_wait(kernel, id, first, from) is some(written)
+      and kernel.alarm(id) is some(due)
+      and kernel.status(id, later) is :running(alignment)
+      and if later < due <= max_time and alignment.error() is some(left) {
+        point = kernel.tables[first.table].points[from]
+        change = due - first.at - written
+        (left <= 0 or change == point.max_stretch or due == max_time)
+          and (left >= 0 or change == -point.max_shorten or due == first.at + 1)
+      }
+  }
+
+  first = try kernel.poll(now)
+  :point(from) = first.kind else return none
+  var id = first.table
+  for call in calls {
+    invariant is_in_gap(kernel, id, first, from)
+    invariant written_wait(kernel, id, first, from) is some(written)
+      and kernel.window(id) is some(window)
+      and window.earliest <= max(
+        later,
+        first.at + max(1, written - kernel.tables[first.table].points[from].max_shorten),
+      )
+
+    if stops(kernel, call, id) { return none }
+    event = perform(edit kernel, call) else continue
+    if event.table != id { continue }
+    if event.at > later { return none }
+    match event.kind {
+      :point(_) | :finish => return none
+      :cycle_end => {}
+      :switch(next) => id = next
+    }
+  }
+
+  _ = kernel.retime(id, later)
+  (first, id)
+}
+
 // How far a scene got, going by its events. `cycle` counts on from the order's place at each
 // `cycle_end`, `cued_in` is the cycle of the first cue, and `end` is the switch or the finish.
 pub data Played { cycle: Int, cued_in: Int? = none, end: Event? = none }

@@ -38,6 +38,18 @@ test "a steady gap uses its whole limit, or as much as the reading lasted for" {
   expect length(steady_gap(edit kernel, 95, [:poll(200), :poll(200)])) == expected
 }
 
+test "a gap is retimed to its limit, before or after a cycle's end or a switch" {
+  (calls, later, id, due) = each<(List<Call>, Int, Int, Int)>(
+    ([:sync(95, 65)], 95, 0, 107),
+    ([:poll(96), :sync(95, 65)], 96, 0, 147),
+    ([:queue(1, 0), :poll(96), :sync(95, 115)], 96, 1, 110),
+  )
+
+  var kernel = before_last_point(1000)
+  (_, retimed) = retime_in_gap(edit kernel, 95, calls, later) else panic("the gap goes on")
+  expect retimed == id and kernel.alarm(id) == due
+}
+
 // The order is in the first of its first scene's three cycles, and is on its plan.
 fn in_first_scene() -> Kernel {
   beat = Table.new(10, [Point { offset: 0, tasks: [], max_stretch: 2 }])
