@@ -62,3 +62,24 @@ test "every error is gone after the fewest whole cycles that the limits allow" {
   firsts = events_until(edit kernel, 50 * cycle).filter(event => event.kind == :point(0))
   expect firsts.find_where(event => event.alignment == :in_step(0)) == cycles
 }
+
+// Without retiming, each stroke would be up to 1800 ticks off.
+test "a gong that's retimed after each reading is only off by the drift since the last" (
+  drift: Drift,
+) {
+  var kernel = Kernel.new([Table.new(600_000, [point(0, 2000, 2000)], tolerance: 5)], 2000)
+  kernel.start(0, 0)
+  var strokes = 0
+  for now in 0..3_300_000 by 1000 {
+    kernel.sync(now, show_at(now, 0, drift))
+    _ = kernel.retime(0, now)
+    for event in events_until(edit kernel, now + 999) {
+      if event.kind is not :point(_) { continue }
+      expect event.alignment is :in_step(_)
+      expect (show_at(event.at, 0, drift) - strokes * 600_000).abs() <= 4
+      strokes += 1
+    }
+  }
+
+  expect strokes == 6
+}

@@ -1,7 +1,7 @@
 // Retiming keeps to a gap's limits, and shares them with the corrections that `poll` makes.
 
 import showtime { Kernel, Table }
-import ./helpers { describe, events_until, marching, no_timeout, order, point }
+import ./helpers { describe, events_until, last_time, marching, no_timeout, order, point }
 
 // Takes a reading that has the show `lead` ahead of the controller, and retimes the table.
 fn retime_by(edit kernel: Kernel, id: Int, now: Int, lead: Int) -> Int {
@@ -69,4 +69,16 @@ test "a stale now doesn't put a point before the end of the cycle that came befo
   kernel.start(0, 0)
   _ = events_until(edit kernel, 1000)
   expect retime_by(edit kernel, 0, 900, 100) == -5 and kernel.alarm(0) == 1000
+}
+
+test "the longest gap can be retimed by half a cycle, with the clocks as far apart as they go" {
+  cycle = 100_000_000_000_000_000
+  (show, moved) = each((cycle / 2, cycle / 2), (cycle / 2 - 1, 1 - cycle / 2))
+  now = last_time - 2 * cycle
+  var kernel = Kernel.new([Table.new(cycle, [point(0, cycle - 1, cycle)])], no_timeout)
+  kernel.start(0, now)
+  _ = kernel.poll(now)
+  kernel.sync(last_time, show)
+  expect kernel.retime(0, now) == moved and kernel.alarm(0) == now + cycle + moved
+  expect kernel.status(0, now) == :running(:in_step(0))
 }
