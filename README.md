@@ -39,6 +39,48 @@ fn main() {
 ```
 demo/main.stet adds a drifting clock, a lost signal and a switch of tables. To run it, use `stet build demo/main.stet -o tmp/demo && tmp/demo`.
 
+## Retiming
+A wait is corrected as it begins, so a long one takes on all of the clock's drift. To take that up too, call `retime` for each table after each reading. Do it before you poll and ask for the next alarm, since it can bring an alarm forward to now.
+
+```stet
+import theater/showtime { Kernel, Point, Table }
+
+const gong = 0
+
+fn main() {
+  stroke = Point { offset: 0, tasks: [1], max_shorten: 1000, max_stretch: 1000 }
+  var kernel = Kernel.new([Table.new(600_000, [stroke], tolerance: 5)], signal_timeout: 500_000)
+  kernel.start(gong, at: 0)
+
+  // A real controller would sleep until its next alarm or its next reading, whichever comes first.
+  var now = 0, next_reading = 0
+  while now < 600_000 {
+    if now == next_reading {
+      kernel.sync(local: now, show: now + now / 2000)  // This clock loses 500 parts in a million.
+      for id in 0..kernel.tables.size { Console.print("{now}: moved {kernel.retime(id, now)}") }
+      next_reading += 299_000
+    }
+
+    while kernel.poll(now) is some(event) {
+      for task in kernel.tasks(event) {
+        Console.print("{event.at}: task {task}, {event.alignment}")
+      }
+    }
+
+    now = min(kernel.next_alarm() else next_reading, next_reading)
+  }
+}
+```
+```text
+0: moved 0
+0: task 1, in_step(0)
+299000: moved -149
+598000: moved -150
+599701: task 1, in_step(0)
+```
+- **Retiming keeps to a gap's limits.** They cover its correction and all of its retimings together, even across a cycle's end or a switch, so give a long gap limits that cover its drift. Later gaps take whatever is left. The wait after a start or a join has no limits.
+- **It goes toward the nearer alignment,** as corrections do. In a long wait, retime before the drift reaches half a cycle, or an order will settle a whole cycle from its plan.
+
 ## Running orders
 An order plays a list of scenes, each of which is a table and a number of cycles, and then finishes. Its *plan* has each cycle begin at the order's beginning in show time, plus the written lengths of all the cycles before it. A scene aligns with its planned beginning in place of its table's origin.
 
@@ -96,7 +138,8 @@ There are two limits:
 | `cue(order)` | Makes the current cycle the last of its scene. Later scenes move up in the plan, until the order finishes or is stopped. |
 | `place(order, now)` | A playing order's `scene` and `cycle`, counted from 0. With a signal it has the `slip`: how early its pending alarm is against the plan, not taken around the cycle. |
 | `sync(local, show)`, `drop_signal()` | Records a reading of the show's clock, or forgets it. |
-| `alarm(id)`, `next_alarm()` | A table's one pending alarm, or the earliest of them all. Ask again after `poll`, `start`, `start_order`, `join` or `stop`. |
+| `retime(id, now)` | Moves a table's pending alarm to take up the error that `status` gives, and answers with how much later that made it, which is negative for earlier. It stops short at `now`, at 4 × 10^18 and at the gap's limits. It answers 0 if the table isn't running, there's no usable signal, or the alarm is at or before `now` or after 4 × 10^18. |
+| `alarm(id)`, `next_alarm()` | A table's one pending alarm, or the earliest of them all. Ask again after `poll`, `retime`, `start`, `start_order`, `join` or `stop`. |
 | `poll(now)` | The next event that's due: a `point`, a `cycle_end`, a `switch` or an order's `finish`. It has the table's `alignment`, and the `correction` to the wait that follows. You may make any other call between polls. |
 | `tasks(event)` | The tasks that an event activates. |
 | `status(id, now)`, `is_in_step(id, now)` | Whether a table is stopped, queued or running, and how it compares with show time, going by its pending alarm and how overdue that is. |
@@ -111,7 +154,7 @@ Both clocks count the same ticks, of a length that you choose, from 0 to 4 × 10
 
 ## What's proved
 **Points and gaps**
-- A table that's started reaches its first point at that point's offset. Whatever calls come in between, short of stopping the table or its order, each point is then followed by the next one in its table, or after the last by the first of the next cycle, unless its order finishes there. The gap between them is within its limits and at least a tick long. That includes the gap across a switch.
+- A table that's started reaches its first point at that point's offset, unless it's retimed. Whatever calls come in between, including any number of retimings but short of stopping the table or its order, each point is then followed by the next one in its table, or after the last by the first of the next cycle, unless its order finishes there. The gap between them is within its limits and at least a tick long. That includes the gap across a switch.
 - A point activates just the tasks that it lists. The end of a cycle, a switch and a finish activate none.
 - A table that's queued by `queue` begins at the very time that the current cycle ends, unless it's replaced or one of the two is stopped.
 
@@ -124,18 +167,24 @@ Both clocks count the same ticks, of a length that you choose, from 0 to 4 × 10
 
 **Corrections**
 - A correction goes toward the nearer alignment, as the latest reading shows it, and never past it. The wait that follows changes, and the error shrinks, by just the amount that was reported. A switch or a finish changes no wait, and reports 0.
-- While one reading stays fresh, isn't too far ahead for any poll, and the table isn't switched, each gap takes as much of the error as its limit allows. That includes the gap across a cycle's end.
+- While one reading stays fresh, isn't too far ahead for any poll, and the table isn't switched or retimed, each gap takes as much of the error as its limit allows. That includes the gap across a cycle's end.
 - A table that starts by itself when `aligned_start` says has no error, going by the same reading.
+
+**Retiming**
+- The alarm moves by exactly the answer, toward the nearer alignment and never past it, and the error shrinks by that much. It's never moved before `now` or after 4 × 10^18. No other alarm moves, and no table gains or loses a point or a switch.
+- It takes up the whole error, unless it's stopped by `now`, by 4 × 10^18, by the gap's limits or by the tick that has to follow a point. That's for a `now` that isn't before the table's last event. The wait after a start or a join is only stopped by the first two.
+- It answers 0 and changes nothing in each case that the table of calls lists.
+- An order's slip falls by the answer, and no order's plan, scene or cycle changes.
 
 **The signal, and what's reported**
 - A reading is fresh until it's older than the timeout that the kernel was made with, or is replaced or dropped. No call changes that timeout.
-- A reading also counts as fresh before it was taken, unless it's dated more than the timeout after the `now` that a call is given. Then `poll`, `status`, `is_in_step` and `aligned_start` answer just as they would with no reading, `join` is refused, `place` gives no slip, and the reading is kept.
+- A reading also counts as fresh before it was taken, unless it's dated more than the timeout after the `now` that a call is given. Then `poll`, `status`, `is_in_step` and `aligned_start` answer just as they would with no reading, `join` is refused, `place` gives no slip, `retime` moves nothing, and the reading is kept.
 - Without a fresh reading, tables run on with no corrections, and none is reported in step. With one, an event, `status` and `is_in_step` say that a running table is in step exactly when its error is within the tolerance. An event is judged at the time that it was due, by the reading that's held when it's polled. So an event from an outage can be reported in step, if it's only polled after the signal has returned.
 - The error that `status` reports is the alarm's own or, if it's farther from 0, that of playing an overdue alarm at `now`. A table isn't in step if that would be later than its tolerance allows, and being overdue never puts one in step.
 - `status` says `stopped`, `queued` or `running` exactly when the table is.
 
 **Alarms**
-- A running table has one alarm, which only its own event, or stopping it or its order, can change. `poll` reports the earliest exactly when it's due, and of those that tie, the one whose table has the lowest id.
+- A running table has one alarm, which only its own event, retiming it, or stopping it or its order, can change. `poll` reports the earliest exactly when it's due, and of those that tie, the one whose table has the lowest id.
 - `poll` never sets an alarm earlier than the event that it reports. Polling until there's no event always ends, with nothing left overdue.
 
 **Refusals and resources**
@@ -150,10 +199,10 @@ Both clocks count the same ticks, of a length that you choose, from 0 to 4 × 10
 - The rules about several calls, and those about panics and the heap, are in proved.stet. They cover the calls that it makes, so a new call has to be added there.
 
 ## What's only tested
-- That a table with a drifting clock locks on and stays in step, which needs limits and a tolerance that cover the drift over a gap.
-- That `poll` stays quick with 100,000 tables or 200,000 scenes, and that a count of 10^15 slows nothing down. No limit on a call's time is proved.
+- That a table with a drifting clock locks on and stays in step, which needs limits and a tolerance that cover the drift over a gap. With retiming, the tolerance only has to cover the drift between readings.
+- That `poll` and `retime` stay quick with 100,000 tables, and `poll` with 200,000 scenes, and that a count of 10^15 slows nothing down. No limit on a call's time is proved.
 - What's 0 if it's left out, how large a time or a cycle can be, the wording of refusals, which fault is named when a table or a kernel's orders have several, and the demo.
-- The whole kernel is also compared with a tick-by-tick model, over random tables, orders, commands, readings and stalls.
+- The whole kernel is also compared with a tick-by-tick model, over random tables, orders, commands, readings and stalls, with and without retiming.
 
 ## Speed
-`poll` takes time in proportion to the logarithm of the number of tables, and `sync`, `cue` and `place` take constant time. Starting, joining, stopping or finishing an order also takes time in proportion to its number of scenes, whatever their counts. On one core of a Xeon server, bench/main.stet measures about 20 ns an event for one table, 30 to 50 ns for 64 tables or for a million points, and 200 to 300 ns for 10,000 tables.
+`poll` and `retime` take time in proportion to the logarithm of the number of tables, and `sync`, `cue` and `place` take constant time. Starting, joining, stopping or finishing an order also takes time in proportion to its number of scenes, whatever their counts. On one core of a Xeon server, bench/main.stet measures about 20 ns an event for one table, 30 to 50 ns for 64 tables or for a million points, and 200 to 300 ns for 10,000 tables. A retiming takes no longer than an event.
