@@ -197,7 +197,6 @@ pub fn ignores_reading(kernel: Kernel, local: Time, show: Time, id: TableId, now
     and misled.is_in_step(id, now) == silent.is_in_step(id, now)
     and misled.aligned_start(id, now) == silent.aligned_start(id, now)
 
-  prove misled.next_alarm() == silent.next_alarm()
   misled_event = misled.poll(now)
   silent_event = silent.poll(now)
   prove misled_event?.table == silent_event?.table

@@ -855,6 +855,7 @@ pub fn Kernel.poll(edit self, now: Time) -> Event? {
   leg = table.leg(run.stop)
   correction = if alignment.error() is some(error) { leg.correction(error) } else { 0 }
 
+  // What this wait doesn't correct is the error at the next stop.
   proof if @signal.lead(run.due, now) is some(lead) {
     tables.error_shrinks(table, origin, run.stop, run.due + lead, correction)
   }
