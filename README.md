@@ -154,45 +154,57 @@ Both clocks count the same ticks, of a length that you choose, from 0 to 4 × 10
 
 ## What's proved
 **Points and gaps**
-- A table that's started reaches its first point at that point's offset, unless it's retimed. Whatever calls come in between, including any number of retimings but short of stopping the table or its order, each point is then followed by the next one in its table, or after the last by the first of the next cycle, unless its order finishes there. The gap between them is within its limits and at least a tick long. That includes the gap across a switch.
+- A table that's started reaches its first point at that point's offset, unless it's retimed.
+- No point is skipped, repeated or played out of order, whatever calls come in between. That holds until the table or its order is stopped, or the order finishes.
+- The gap from one point to the next is within its limits and at least a tick long, however often it's retimed. A gap across a switch has the limits of the old table's last point.
 - A point activates just the tasks that it lists. The end of a cycle, a switch and a finish activate none.
 - A table that's queued by `queue` begins at the very time that the current cycle ends, unless it's replaced or one of the two is stopped.
 
 **Orders**
-- Whatever calls come in between, short of stopping the order, a scene ends after exactly its cycles, counting from where it was joined, or else with the cycle of its first cue. The next scene begins at that very time, from its first cycle. After the last there's a finish, and all of the order's tables are stopped.
-- A started order's first scene is planned for the order's beginning, and each later one for when the last cycle that was played was planned to end. A scene is corrected and judged against that.
-- `place` gives the current scene and cycle exactly while the order plays, and the slip exactly when there's also a usable reading. Going by the same reading, a poll changes the slip only by the correction that it reports for that order, so a switch never does. Nor does a cue. An order whose slip is 0 gets no correction, and none of its events is out of step.
+- Unless the order is stopped, each scene plays exactly its cycles, less any that a join skips or a cue cuts. A cue makes the current cycle the scene's last.
+- The next scene begins at the very time that one ends, from its first cycle. After the last there's a finish, and all of the order's tables are stopped.
+- A started order's first scene is planned for the order's beginning. Each later scene is planned to follow straight on from the cycles that were played, at their written lengths. A scene aligns with its planned beginning.
+- `place` gives the current scene and cycle exactly while the order plays, and the slip whenever there's also a usable reading.
+- A poll changes an order's slip only by the correction that it reports for that order. A switch or a cue never changes it.
+- While an order's slip is 0, it gets no correction, and none of its events is out of step.
 - A join begins at the first cycle of the written plan that isn't past, no earlier than `now`, and with a slip of 0.
-- A playing order holds all of its tables, and just one of them is running. Stopping any of them stops them all. Starting, joining, cueing or stopping an order moves no other order, and no table outside it.
+- A playing order holds all of its tables, and just one of them is running. Stopping any of them stops them all.
+- Starting, joining, cueing or stopping an order moves no other order, and no table outside it.
 
 **Corrections**
-- A correction goes toward the nearer alignment, as the latest reading shows it, and never past it. The wait that follows changes, and the error shrinks, by just the amount that was reported. A switch or a finish changes no wait, and reports 0.
-- While one reading stays fresh, isn't too far ahead for any poll, and the table isn't switched or retimed, each gap takes as much of the error as its limit allows. That includes the gap across a cycle's end.
-- A table that starts by itself when `aligned_start` says has no error, going by the same reading.
+- A correction goes toward the nearer alignment, and never past it. The wait that follows changes, and the error shrinks, by just the amount that was reported. A switch or a finish changes no wait, and reports 0.
+- A gap takes as much of the error as its limits allow, even across a cycle's end. That's for a gap with no switch or retiming in it, and one reading that's usable throughout.
+- A table that starts by itself when `aligned_start` says has no error.
 
 **Retiming**
-- The alarm moves by exactly the answer, toward the nearer alignment and never past it, and the error shrinks by that much. It's never moved before `now` or after 4 × 10^18. No other alarm moves, and no table gains or loses a point or a switch.
-- It takes up the whole error, unless it's stopped by `now`, by 4 × 10^18, by the gap's limits or by the tick that has to follow a point. That's for a `now` that isn't before the table's last event. The wait after a start or a join is only stopped by the first two.
+- The alarm moves by exactly the answer, toward the nearer alignment and never past it, and the error shrinks by that much. It isn't moved to a time before `now` or after 4 × 10^18.
+- No other alarm moves, and no table gains or loses a point or a switch.
+- It takes up the whole error, unless it first reaches `now`, 4 × 10^18, the gap's limits or the tick after the last point. That's for a `now` that isn't before the table's last event. The wait after a start or a join has no limits.
 - It answers 0 and changes nothing in each case that the table of calls lists.
 - An order's slip falls by the answer, and no order's plan, scene or cycle changes.
 
 **The signal, and what's reported**
-- A reading is fresh until it's older than the timeout that the kernel was made with, or is replaced or dropped. No call changes that timeout.
-- A reading also counts as fresh before it was taken, unless it's dated more than the timeout after the `now` that a call is given. Then `poll`, `status`, `is_in_step` and `aligned_start` answer just as they would with no reading, `join` is refused, `place` gives no slip, `retime` moves nothing, and the reading is kept.
-- Without a fresh reading, tables run on with no corrections, and none is reported in step. With one, an event, `status` and `is_in_step` say that a running table is in step exactly when its error is within the tolerance. An event is judged at the time that it was due, by the reading that's held when it's polled. So an event from an outage can be reported in step, if it's only polled after the signal has returned.
-- The error that `status` reports is the alarm's own or, if it's farther from 0, that of playing an overdue alarm at `now`. A table isn't in step if that would be later than its tolerance allows, and being overdue never puts one in step.
+- The latest reading is *usable* unless it's been dropped, is older than the timeout, or is dated more than the timeout after the call's `now`. No call changes the timeout, and only `sync` and `drop_signal` change the reading.
+- Without a usable reading, tables run on with no corrections, and none is reported in step. `aligned_start` gives none, `join` is refused, `place` gives no slip, and `retime` moves nothing.
+- With one, an event, `status` and `is_in_step` say that a running table is in step exactly when its error is within the tolerance.
+- An event is judged by the reading that's held when it's polled, if that hadn't expired when the event was due. So an event from an outage can be reported in step, if it's only polled after the signal has returned.
+- `status` reports the alarm's own error. If the alarm is overdue, and playing it at `now` would be farther out, it reports that instead. So being overdue can put a table out of step, but never in step.
 - `status` says `stopped`, `queued` or `running` exactly when the table is.
 
 **Alarms**
-- A running table has one alarm, which only its own event, retiming it, or stopping it or its order, can change. `poll` reports the earliest exactly when it's due, and of those that tie, the one whose table has the lowest id.
+- A running table has one alarm. It changes only when the table's own event is polled, the table is retimed, or the table or its order is stopped.
+- `poll` reports the earliest alarm, exactly when it's due. A tie goes to the table with the lowest id.
 - `poll` never sets an alarm earlier than the event that it reports. Polling until there's no event always ends, with nothing left overdue.
 
 **Refusals and resources**
-- A table is refused exactly when it has no points, they're out of order or outside its cycle, or a gap could be shortened to nothing. An order is refused exactly as the table of calls says. `start`, `queue`, `start_order` and `join` are refused exactly as NOTES.md says, and `cue` exactly when the order isn't playing, and they then change nothing. Every refusal gives a reason that's true.
+- A table is refused exactly when it has no points, they're out of order or outside its cycle, or a gap could be shortened to nothing. An order is refused exactly as the table of calls says.
+- `start`, `queue`, `start_order` and `join` are refused exactly as NOTES.md says, and `cue` exactly when the order isn't playing. A refused call changes nothing, and every refusal gives a reason that's true.
 - Given valid arguments, `Table.new`, `Kernel.new`, `Kernel.with_orders` and every call on a kernel return, with no panic, and no sum overflows. No call on a kernel uses the heap.
 
 ## Where the proofs stop
 - They're about the times that events are due, and about show time as the latest reading gives it. Whether that reading is right, and how promptly events are polled, is up to the controller. Only `status` and `is_in_step` show a delay, and only until the event is polled.
+- A new reading can change any error or slip, so a rule that compares two of them goes by the same reading.
+- They don't say that an order gets back to its plan. It goes toward the nearer alignment, so a bad reading or an outage can leave it a whole cycle out, and still in step.
 - Valid arguments are checked at run time, with a panic: ids, times and spans in range, a timeout that isn't negative, and an event whose table and point exist for `tasks`.
 - An alarm can fall after the last time that the clock can read, and then can't be polled.
 - The heap isn't checked again in an importer's build or in JavaScript. Making a table or a kernel does allocate.
