@@ -179,7 +179,7 @@ Both clocks count the same ticks, of a length that you choose, from 0 to 4 × 10
 **Retiming**
 - The alarm moves by exactly the answer, toward the nearer alignment and never past it, and the error shrinks by that much. It isn't moved to a time before `now` or after 4 × 10^18.
 - No other alarm moves, and no table gains or loses a point or a switch.
-- It takes up the whole error, unless it first reaches `now`, 4 × 10^18, the gap's limits or the tick after the last point. That's for a `now` that isn't before the table's last event. The wait after a start or a join has no limits.
+- It takes up the whole error, unless it first reaches `now`, 4 × 10^18, the gap's limits, or the tick after the point that began the gap. That's for a `now` that isn't before the table's last event. The wait after a start or a join has no limits.
 - It answers 0 and changes nothing in each case that the table of calls lists.
 - An order's slip falls by the answer, and no order's plan, scene or cycle changes.
 
@@ -187,7 +187,7 @@ Both clocks count the same ticks, of a length that you choose, from 0 to 4 × 10
 - The latest reading is *usable* unless it's been dropped, is older than the timeout, or is dated more than the timeout after the call's `now`. No call changes the timeout, and only `sync` and `drop_signal` change the reading.
 - Without a usable reading, tables run on with no corrections, and none is reported in step. `aligned_start` gives none, `join` is refused, `place` gives no slip, and `retime` moves nothing.
 - With one, an event, `status` and `is_in_step` say that a running table is in step exactly when its error is within the tolerance.
-- An event is judged by the reading that's held when it's polled, if that hadn't expired when the event was due. So an event from an outage can be reported in step, if it's only polled after the signal has returned.
+- An event goes by the reading that's held when it's polled, and by how old that was when the event was due. So an event from an outage can be reported in step, if it's only polled after the signal has returned.
 - `status` reports the alarm's own error. If the alarm is overdue, and playing it at `now` would be farther out, it reports that instead. So being overdue can put a table out of step, but never in step.
 - `status` says `stopped`, `queued` or `running` exactly when the table is.
 
