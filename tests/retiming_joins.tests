@@ -1,0 +1,64 @@
+// From a join until the first point after it, retiming goes by the order's slip.
+
+import showtime { Kernel }
+import ./helpers { describe, events_until, order, repertoire, walk }
+
+// An order of two walks has just been joined, an hour before it begins.
+fn joined() -> Kernel {
+  var kernel = Kernel.with_orders(repertoire(), [order(3_600_000, [(walk, 2)])], 1_000_000)
+  kernel.sync(0, 0)
+  kernel.join(0, 0)
+  kernel
+}
+
+// Retimes once after each reading, and returns the answers.
+fn retime_after(edit kernel: Kernel, readings: [(Int, Int)]) -> List<Int> {
+  var answers = List<Int>()
+  for (local, show) in readings {
+    kernel.sync(local, show)
+    answers.push(kernel.retime(walk, local))
+  }
+
+  answers
+}
+
+test "a joined order gets back to its plan after an outage, by half a cycle at a time" {
+  var kernel = joined()
+  kernel.sync(3_000_000, 3_000_600)
+  expect kernel.status(walk, 3_000_000) == :running(:out_of_step(400))
+  expect kernel.place(0, 3_000_000)?.slip == -600
+  for moved in [-500, -100, 0] { expect kernel.retime(walk, 3_000_000) == moved }
+  expect kernel.place(0, 3_000_000)?.slip == 0
+  expect events_until(edit kernel, 4_000_000).map(describe) == [
+    "3599400 point(0) in_step(0) 0",
+    "3599900 point(1) in_step(0) 0",
+    "3600400 cycle_end in_step(0) 0",
+    "3600400 point(0) in_step(0) 0",
+    "3600900 point(1) in_step(0) 0",
+    "3601400 finish in_step(0) 0",
+  ]
+}
+
+test "a bad reading doesn't turn a joined order away from its plan" {
+  var kernel = joined()
+  readings = [(1_000_000, 1_000_200), (2_000_000, 1_999_850), (3_000_000, 3_000_600)]
+  expect retime_after(edit kernel, readings) == [-200, 350, -500]
+  expect kernel.place(0, 3_000_000)?.slip == -250
+  expect kernel.retime(walk, 3_000_000) == -250
+}
+
+test "good readings undo wild ones, and a move still stops short at now" {
+  var kernel = joined()
+  readings = [(1000, 9_000_000), (1100, 1100), (1200, 200), (1300, 1300)]
+  expect retime_after(edit kernel, readings) == [-500, 500, 500, -500]
+  expect kernel.alarm(walk) == 3_600_000
+  expect retime_after(edit kernel, [(3_599_900, 3_600_700)]) == [-100]
+  expect kernel.alarm(walk) == 3_599_900
+}
+
+test "once its first point is polled, a joined order goes toward the nearer alignment" {
+  var kernel = joined()
+  expect kernel.poll(3_600_000).map(describe) == "3600000 point(0) no_signal 0"
+  expect retime_after(edit kernel, [(3_600_100, 3_600_700)]) == [20]
+  expect kernel.place(0, 3_600_100)?.slip == -620
+}
