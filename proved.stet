@@ -2,7 +2,7 @@
 // its proofs, and the package's users can't import it.
 
 import ./orders { Cursor }
-import ./showtime { Event, Kernel, Order, OrderId, Point, Span, Table, TableId, Time }
+import ./showtime { Event, Kernel, Order, OrderId, Point, Span, Table, TableId, Time, Window }
 import ./ticks { max_time }
 
 pub type Call =
@@ -345,6 +345,49 @@ pub fn retime_in_gap(
 
   _ = kernel.retime(id, later)
   (first, id)
+}
+
+// Joins an order, makes any calls at all, and then retimes it at `later`. Returns its table and the
+// answer, or none if the join was refused, or the calls stopped the order or polled its first
+// point.
+pub fn retime_after_join(
+  edit kernel: Kernel,
+  order: OrderId,
+  now: Time,
+  calls: [Call],
+  later: Time,
+) -> (TableId, Int)? {
+  require order < kernel.orders.size
+
+  // It never moves away from the plan or past it, nor by more than half a cycle.
+  claim if result is some((id, moved)) and moved != 0 {
+    kernel.slip(order) is some(left)
+      and (if moved > 0 { left >= 0 } else { left <= 0 })
+      and 2 * moved.abs() <= kernel.tables[id].cycle
+  }
+
+  // An alarm that's still to come is left with no slip that the call had room to take up.
+  claim if result is some((id, moved)) and kernel.has_signal(later, later) {
+    kernel.slip(order) is some(left)
+      and kernel.alarm(id) is some(due)
+      and if later < due <= max_time {
+        half = kernel.tables[id].cycle / 2
+        (left <= 0 or moved == half or due == max_time) and (left >= 0 or moved == -half)
+      }
+  }
+
+  kernel.join(order, now) catch _ { return none }
+  place = kernel.place(order, now) else panic("the order is playing")
+  id = kernel.orders[order].scenes[place.scene].table
+  for call in calls {
+    invariant kernel.cursor(order) is some(cursor) and cursor.scene == place.scene
+    invariant kernel.window(id) == Window { earliest: 0, latest: max_time }
+
+    if stops(kernel, call, id) { return none }
+    if perform(edit kernel, call)?.table == id { return none }
+  }
+
+  (id, kernel.retime(id, later))
 }
 
 // How far a scene got, going by its events. `cycle` counts on from the order's place at each

@@ -50,6 +50,14 @@ test "a gap is retimed to its limit, before or after a cycle's end or a switch" 
   expect retimed == id and kernel.alarm(id) == due
 }
 
+test "a join is retimed after a new reading, unless its point has been polled" {
+  (now, retimed) = each<(Int, (Int, Int)?)>((99, (0, 3)), (100, none))
+  order = Order { begins: 100, scenes: [Scene { table: 0, cycles: 1 }] }
+  var kernel = Kernel.with_orders([Table.new(10, [Point { offset: 0, tasks: [] }])], [order], 1000)
+  kernel.sync(0, 0)
+  expect retime_after_join(edit kernel, 0, 0, [:sync(3, 0), :poll(now)], now) == retimed
+}
+
 // The order is in the first of its first scene's three cycles, and is on its plan.
 fn in_first_scene() -> Kernel {
   beat = Table.new(10, [Point { offset: 0, tasks: [], max_stretch: 2 }])

@@ -2,7 +2,7 @@
 
 import random
 import showtime { Kernel, Point, Table }
-import ./helpers { events_until, no_timeout, point }
+import ./helpers { events_until, no_timeout, order, point, repertoire, walk }
 
 const cycle = 10_000
 const tolerance = 25
@@ -82,4 +82,36 @@ test "a gong that's retimed after each reading is only off by the drift since th
   }
 
   expect strokes == 6
+}
+
+// The clock drifts by up to ten cycles while the order waits, and one reading in fifty is wild. The
+// last hundred readings have no outage, and the last ten are good.
+test "an order that's joined an hour early plays on its plan, after an outage and wild readings" (
+  drift: Drift,
+  seed: Int,
+) {
+  begins = 3_600_000
+  var rng = random.new(seed)
+  var kernel = Kernel.with_orders(repertoire(), [order(begins, [(walk, 2)])], 2000)
+  kernel.sync(0, 0)
+  kernel.join(0, 0)
+  lost = rng.below(1_000_000)
+  found = lost + rng.below(2_400_000)
+  var played = 0
+  for now in 0..begins + 20_000 by 1000 {
+    show = show_at(now, 0, drift)
+    if not lost <= now < found {
+      is_wild = show < begins - 10_000 and rng.below(50) == 0
+      kernel.sync(now, if is_wild { rng.below(2 * begins) } else { show })
+      _ = kernel.retime(walk, now)
+    }
+
+    for event in events_until(edit kernel, now + 999) {
+      if event.kind is not :point(_) { continue }
+      expect (show_at(event.at, 0, drift) - (begins + played * 500)).abs() <= 4
+      played += 1
+    }
+  }
+
+  expect played == 4
 }
