@@ -6,7 +6,7 @@
 ## Rules that must always hold
 1. No point is ever skipped, repeated or played out of order, whatever the signal does and however late the controller wakes.
 2. No gap is stretched or shortened by more than its limit, including the gap that crosses the end of a cycle or a switch. Its corrections and all of its retimings count together.
-3. A table corrects toward the nearer alignment around its cycle, and never past it.
+3. A table corrects toward the nearer alignment around its cycle, and never past it. The one exception is retiming in a join's wait, which lasts until the first point after the join is polled. That never moves the order away from its plan or past it, nor by more than half a cycle in one call.
 4. A table that's queued after another starts exactly when the current cycle ends. An order's tables are also reported as queued, and wait for their scenes.
 5. When the signal disappears, the tables keep running, and none says that it's in step.
 6. A running table has exactly one pending alarm, and nothing happens before its alarm.
@@ -16,7 +16,7 @@
 10. A scene begins exactly when the one before it ends, and the change never alters the slip.
 11. A refused call changes nothing.
 12. No call uses the heap once the kernel is made, or takes longer for a larger count of cycles.
-13. Retiming moves the alarm by exactly its answer, toward alignment and never past it. No other table's alarm moves.
+13. Retiming moves the alarm by exactly its answer, in the direction that rule 3 gives. No other table's alarm moves.
 14. A controller that never retimes gets the same answers as if there were no such call.
 
 ## Other rules
@@ -32,7 +32,8 @@
 - An event is judged by the reading that's held when it's polled. It's corrected if that hadn't expired when the event was due, and isn't too far ahead of the poll's `now`, however late the poll is.
 - `poll` stretches the gap after a table's last point before the cycle's end. It shortens it there too, down to one tick, and the rest of its limit applies after the end.
 - `poll` never corrects the wait from a start, a join or a switch to the first point, however long it is. That includes a switch from a table to itself.
-- Retiming takes up the error that `status` gives, even within the tolerance. It stops short at `now`, at 4 × 10^18, and at the gap's limits. It answers 0 if the table isn't running, there's no usable signal, or the alarm is at or before `now` or after 4 × 10^18.
+- Retiming takes up the error that `status` gives, even within the tolerance, or in a join's wait the slip. It stops short at `now`, at 4 × 10^18, and at the gap's limits. It answers 0 if the table isn't running, there's no usable signal, or the alarm is at or before `now` or after 4 × 10^18.
+- In a join's wait, half a cycle is rounded down, so a table whose cycle is 1 is never retimed there. `status` still goes by the nearer alignment, so its error can have the opposite sign to the answer.
 - A gap's limits apply to its net change, so a gap that was stretched by 20 can be retimed by -40 if its limits are both 20. After a cycle's end or a switch, retiming has whatever is left of the limits of the last point that was played.
 - The wait after a start or a join follows no point, so it has no limits. Retiming can bring its point before the time that the table was started for.
 - Retiming leaves a cycle's end at least a tick after the last point, so that a queued table never starts on top of it. Nor does it put an alarm before the cycle's end or the switch that began its wait, even if `now` is earlier than that.

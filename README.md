@@ -78,8 +78,9 @@ fn main() {
 598000: moved -150
 599701: task 1, in_step(0)
 ```
-- **Retiming keeps to a gap's limits.** They cover its correction and all of its retimings together, even across a cycle's end or a switch, so give a long gap limits that cover its drift. Later gaps take whatever is left. The wait after a start or a join has no limits.
+- **Retiming keeps to a gap's limits.** They cover its correction and all of its retimings together, even across a cycle's end or a switch, so give a long gap limits that cover its drift. Later gaps take whatever is left. The wait after a start has no limits.
 - **It goes toward the nearer alignment,** as corrections do. In a long wait, retime before the drift reaches half a cycle, or an order will settle a whole cycle from its plan.
+- **A join's wait goes by the slip instead.** From a join until the first point after it is polled, one call moves the alarm toward the plan by the order's slip, or by half the table's cycle, rounded down, if that's less. No gap's limits apply. Retime once for each reading there, since each call can move it again. Then one wild reading does little harm, and good ones undo it.
 
 ## Running orders
 An order plays a list of scenes, each of which is a table and a number of cycles, and then finishes. Its *plan* has each cycle begin at the order's beginning in show time, plus the written lengths of all the cycles before it. A scene aligns with its planned beginning in place of its table's origin.
@@ -138,7 +139,7 @@ There are two limits:
 | `cue(order)` | Makes the current cycle the last of its scene. Later scenes move up in the plan, until the order finishes or is stopped. |
 | `place(order, now)` | A playing order's `scene` and `cycle`, counted from 0. With a signal it has the `slip`: how early its pending alarm is against the plan, not taken around the cycle. |
 | `sync(local, show)`, `drop_signal()` | Records a reading of the show's clock, or forgets it. |
-| `retime(id, now)` | Moves a table's pending alarm to take up the error that `status` gives, and answers with how much later that made it, which is negative for earlier. It stops short at `now`, at 4 × 10^18 and at the gap's limits. It answers 0 if the table isn't running, there's no usable signal, or the alarm is at or before `now` or after 4 × 10^18. |
+| `retime(id, now)` | Moves a table's pending alarm to take up the error that `status` gives, and answers with how much later that made it, which is negative for earlier. In a join's wait it takes up the slip instead, by at most half a cycle. It stops short at `now`, at 4 × 10^18 and at the gap's limits. It answers 0 if the table isn't running, there's no usable signal, or the alarm is at or before `now` or after 4 × 10^18. |
 | `alarm(id)`, `next_alarm()` | A table's one pending alarm, or the earliest of them all. Ask again after `poll`, `retime`, `start`, `start_order`, `join` or `stop`. |
 | `poll(now)` | The next event that's due: a `point`, a `cycle_end`, a `switch` or an order's `finish`. It has the table's `alignment`, and the `correction` to the wait that follows. You may make any other call between polls. |
 | `tasks(event)` | The tasks that an event activates. |
@@ -177,9 +178,11 @@ Both clocks count the same ticks, of a length that you choose, from 0 to 4 × 10
 - A table that starts by itself when `aligned_start` says has no error.
 
 **Retiming**
-- The alarm moves by exactly the answer, toward the nearer alignment and never past it, and the error shrinks by that much. It isn't moved to a time before `now` or after 4 × 10^18.
+- The alarm moves by exactly the answer. It isn't moved to a time before `now` or after 4 × 10^18.
+- From a join until its first point is polled, whatever calls come in between, it never moves the order away from its plan or past it. A call takes up the whole slip, unless it first reaches `now`, 4 × 10^18 or half a cycle, which it never exceeds.
+- In every other wait, it goes toward the nearer alignment and never past it, and the error shrinks by the answer.
+- In those waits it takes up the whole error, unless it first reaches `now`, 4 × 10^18, the gap's limits, or the tick after the point that began the gap. That's for a `now` that isn't before the table's last event. The wait after a start has no limits.
 - No other alarm moves, and no table gains or loses a point or a switch.
-- It takes up the whole error, unless it first reaches `now`, 4 × 10^18, the gap's limits, or the tick after the point that began the gap. That's for a `now` that isn't before the table's last event. The wait after a start or a join has no limits.
 - It answers 0 and changes nothing in each case that the table of calls lists.
 - An order's slip falls by the answer, and no order's plan, scene or cycle changes.
 
@@ -204,7 +207,7 @@ Both clocks count the same ticks, of a length that you choose, from 0 to 4 × 10
 ## Where the proofs stop
 - They're about the times that events are due, and about show time as the latest reading gives it. Whether that reading is right, and how promptly events are polled, is up to the controller. Only `status` and `is_in_step` show a delay, and only until the event is polled.
 - A new reading can change any error or slip, so a rule that compares two of them goes by the same reading.
-- They don't say that an order gets back to its plan. It goes toward the nearer alignment, so a bad reading or an outage can leave it a whole cycle out, and still in step.
+- They don't say that an order gets back to its plan. Outside a join's wait it goes toward the nearer alignment, so a bad reading or an outage can leave it a whole cycle out, and still in step. So can half a cycle or more of slip that's left when a join's first point is polled.
 - Valid arguments are checked at run time, with a panic: ids, times and spans in range, a timeout that isn't negative, and an event whose table and point exist for `tasks`.
 - An alarm can fall after the last time that the clock can read, and then can't be polled.
 - The heap isn't checked again in an importer's build or in JavaScript. Making a table or a kernel does allocate.
@@ -212,6 +215,7 @@ Both clocks count the same ticks, of a length that you choose, from 0 to 4 × 10
 
 ## What's only tested
 - That a table with a drifting clock locks on and stays in step, which needs limits and a tolerance that cover the drift over a gap. With retiming, the tolerance only has to cover the drift between readings.
+- That an order which is joined an hour early, and retimed once for each reading, plays on its plan after an outage and wild readings. That needs enough good readings before its first point.
 - That `poll` and `retime` stay quick with 100,000 tables, and `poll` with 200,000 scenes, and that a count of 10^15 slows nothing down. No limit on a call's time is proved.
 - What's 0 if it's left out, how large a time or a cycle can be, the wording of refusals, which fault is named when a table or a kernel's orders have several, and the demo.
 - The whole kernel is also compared with a tick-by-tick model, over random tables, orders, commands, readings and stalls, with and without retiming.

@@ -74,6 +74,7 @@ pub fn perform(edit kernel: Kernel, call: Call) -> Event? {
         and if retimes(call, id) {
           kernel.next_stop(id) == before.next_stop(id)
             and kernel.window(id) == before.window(id)
+            and kernel.is_joining(id) == before.is_joining(id)
             and (kernel.alarm(id) == before.alarm(id) or is_in_window(kernel, id))
         } else {
           kernel.keeps_place(id, before)
@@ -381,7 +382,8 @@ pub fn retime_after_join(
   id = kernel.orders[order].scenes[place.scene].table
   for call in calls {
     invariant kernel.cursor(order) is some(cursor) and cursor.scene == place.scene
-    invariant kernel.window(id) == Window { earliest: 0, latest: max_time }
+    invariant kernel.is_joining(id)
+      and kernel.window(id) == Window { earliest: 0, latest: max_time }
 
     if stops(kernel, call, id) { return none }
     if perform(edit kernel, call)?.table == id { return none }
@@ -555,6 +557,7 @@ spec fn is_in_gap(kernel: Kernel, id: Size, first: Event, from: Size) -> Bool {
   earliest = first.at + max(1, written - point.max_shorten)
   latest = first.at + written + point.max_stretch
   earliest <= due <= latest
+    and not kernel.is_joining(id)
     and window.latest == min(latest, max_time)
     and if kernel.next_stop(id) == 0 {
       window.earliest >= earliest

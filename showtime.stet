@@ -97,9 +97,11 @@ internal data Window { earliest: Due, latest: Time }
 // The wait after a start or a join follows no point, so only the clock's range limits it.
 const any_time = Window { earliest: 0, latest: ticks.max_time }
 
-// A running table is on its way to `stop`, and reaches it at `due`.
-type Run { stop: Size, due: Due, window: Window, sequel: Sequel }
+// A running table is on its way to `stop`, and reaches it at `due`. It's joining from a join of its
+// order until its first point.
+type Run { stop: Size, due: Due, window: Window, sequel: Sequel, is_joining: Bool = false }
   claim @window.earliest <= @due and min(@due, ticks.max_time) <= @window.latest
+  claim if @is_joining { @stop == 0 and @sequel is :order(_) }
 
 // When its cycle ends, a running table repeats, hands over to its successor, or follows its order.
 type Sequel = repeat | successor(TableId) | order(OrderId)
@@ -111,6 +113,12 @@ type State = stopped | queued(TableId) | waiting(OrderId) | running(Run)
 // A run whose cycle begins at this time.
 fn Run.new(table: Table, at: Time, sequel: Sequel) -> Run {
   Run { stop: 0, due: at + table.points[0].offset, window: any_time, sequel }
+}
+
+// The run of a joined order, whose cycle begins at this time.
+fn Run.joining(table: Table, at: Time, order: OrderId) -> Run {
+  due = at + table.points[0].offset
+  Run { stop: 0, due, window: any_time, sequel: :order(order), is_joining: true }
 }
 
 // The run of `next`, which takes over as this one's cycle ends. The gap across the switch keeps to
@@ -328,7 +336,8 @@ pub fn Kernel.start_order(edit self, order: OrderId, at: Time) fails Refusal {
   }
 
   @check_stopped(order)
-  @begin_order(order, Cursor { scene: 0, origin: @orders[order].begins }, at)
+  run = Run.new(@tables[@orders[order].scenes[0].table], at, :order(order))
+  @begin_order(order, Cursor { scene: 0, origin: @orders[order].begins }, run)
 }
 
 // Starts an order partway through, at the first cycle whose planned beginning isn't before show
@@ -350,7 +359,7 @@ pub fn Kernel.join(edit self, order: OrderId, now: Time) fails Refusal {
         succeeds
           and @cursor(order) == first
           and at >= now
-          and @starts_at(@orders[order].scenes[first.scene].table, at)
+          and @joins_at(@orders[order].scenes[first.scene].table, at)
       }
     } else {
       fails :no_cycle_left(order)
@@ -370,7 +379,8 @@ pub fn Kernel.join(edit self, order: OrderId, now: Time) fails Refusal {
   cursor = @orders[order].first_cycle_from(@tables, now + lead) else fail :no_cycle_left(order)
   at = Time.of(@orders[order].cycle_begins(@tables, cursor) - lead)
     else fail :begins_too_late(order)
-  @begin_order(order, cursor, at)
+  run = Run.joining(@tables[@orders[order].scenes[cursor.scene].table], at, order)
+  @begin_order(order, cursor, run)
 }
 
 fn Kernel.check_stopped(self, order: OrderId) fails Refusal {
@@ -381,13 +391,13 @@ fn Kernel.check_stopped(self, order: OrderId) fails Refusal {
   }
 }
 
-fn Kernel.begin_order(edit self, order: OrderId, cursor: Cursor, at: Time) {
+fn Kernel.begin_order(edit self, order: OrderId, cursor: Cursor, run: Run) {
   proved require order < @orders.size and @orders[order].has(@tables, cursor)
   proved require every scene in @orders[order].scenes { @states[scene.table] is :stopped }
+  proved require run.stop == 0 and run.sequel == :order(order)
 
   set_states(edit @states, @orders[order], :waiting(order))
   id = @orders[order].scenes[cursor.scene].table
-  run = Run.new(@tables[id], at, :order(order))
   @cursors[order] = cursor
   @states[id] = :running(run)
   @alarms.set(id, run.due)
@@ -449,6 +459,17 @@ fn Kernel.origin(self, id: TableId) -> Time {
   proved require id < @tables.size
 
   if @states[id].order() is some(order) { @playing(order).origin } else { @tables[id].origin }
+}
+
+// How early a playing order's pending alarm is against its plan, if the show's clock is `lead`
+// ahead of the controller's.
+fn Kernel.slip_by(self, order: OrderId, lead: Lead) -> Int {
+  proved require @cursor(order) is not none
+
+  cursor = @playing(order)
+  id = @orders[order].scenes[cursor.scene].table
+  :running(run) = @states[id] else panic("the current scene's table is running")
+  @orders[order].cycle_begins(@tables, cursor) + @tables[id].position(run.stop) - (run.due + lead)
 }
 
 // The first time from `now` on at which a table could start and be aligned already, or none if
@@ -575,6 +596,9 @@ pub fn Kernel.drop_signal(edit self) {
 // Moves a table's pending alarm to take up the error that `status` gives, and returns how much
 // later that made it. The move stops short at `now`, at the clock's last time, and at the limits of
 // the gap that the table is in. An alarm that's already due, or that the clock can't reach, stays.
+//
+// From a join until its first point, it takes up the order's slip instead, by at most half a cycle.
+// Call it once for each reading there, since each call can move the alarm again.
 pub fn Kernel.retime(edit self, id: TableId, now: Time) -> Int {
   require id < @tables.size
 
@@ -584,8 +608,7 @@ pub fn Kernel.retime(edit self, id: TableId, now: Time) -> Int {
   claim if before.run_of(id) is some(run)
       and now < run.due <= ticks.max_time
       and @has_signal(now, now) {
-    before.status(id, now) is :running(alignment)
-      and alignment.error() is some(error)
+    before.error_to_retime(id, now) is some(error)
       and run.due + result
         == max(max(now, run.window.earliest), min(run.due + error, run.window.latest))
   } else {
@@ -599,9 +622,10 @@ pub fn Kernel.retime(edit self, id: TableId, now: Time) -> Int {
   claim every other in 0..@tables.size { other == id or @states[other] == before.states[other] }
   claim @cursors == before.cursors
 
-  // It goes toward the nearer alignment and never past it, and the error shrinks by the answer.
+  // Except in a join's wait, it goes toward the nearer alignment and never past it, and the error
+  // shrinks by the answer.
   claim every error: Int {
-    if before.is_off_by(id, error) {
+    if before.is_off_by(id, error) and not before.is_joining(id) {
       min(0, error) <= result <= max(0, error) and @is_off_by(id, error - result)
     }
   }
@@ -619,7 +643,13 @@ pub fn Kernel.retime(edit self, id: TableId, now: Time) -> Int {
   :running(run) = @states[id] else return 0
   if run.due <= now or run.due > ticks.max_time { return 0 }
   lead = @signal.lead(now, now) else return 0
-  error = @tables[id].error_at(@origin(id), run.stop, run.due + lead)
+  error = if run.is_joining and run.sequel is :order(order) {
+    half = @tables[id].cycle / 2
+    @slip_by(order, lead).clamp(-half, half)
+  } else {
+    @tables[id].error_at(@origin(id), run.stop, run.due + lead)
+  }
+
   due = (run.due + error).clamp(max(now, run.window.earliest), run.window.latest)
   @states[id] = :running(Run { ..run, due })
   @alarms.set(id, due)
@@ -676,10 +706,7 @@ pub fn Kernel.place(self, order: OrderId, now: Time) -> Place? {
   }
 
   cursor = try @cursors[order]
-  id = @orders[order].scenes[cursor.scene].table
-  :running(run) = @states[id] else panic("the current scene's table is running")
-  planned = @orders[order].cycle_begins(@tables, cursor) + @tables[id].position(run.stop)
-  slip = @signal.lead(now, now).map(lead => planned - (run.due + lead))
+  slip = @signal.lead(now, now).map(lead => @slip_by(order, lead))
   Place { scene: cursor.scene, cycle: cursor.cycle, slip }
 }
 
@@ -865,7 +892,7 @@ pub fn Kernel.poll(edit self, now: Time) -> Event? {
   kind: EventKind = if is_end { :cycle_end } else { :point(run.stop) }
   event = Event { table: id, at: run.due, kind, alignment, correction }
   window = run.next_window(table, leg.length)
-  @states[id] = :running(Run { ..run, stop: table.stop_after(run.stop), due, window })
+  @states[id] = :running(Run { stop: table.stop_after(run.stop), due, window, sequel: run.sequel })
   @alarms.set(id, due)
   event
 }
@@ -959,18 +986,45 @@ internal spec fn Kernel.begins_at(self, id: Int, at: Int) -> Bool {
 
 // Like `begins_at`, for a wait that can be retimed to any time that the clock can read.
 spec fn Kernel.starts_at(self, id: Int, at: Int) -> Bool {
-  @begins_at(id, at) and @window(id) == Window { earliest: 0, latest: ticks.max_time }
+  @begins_at(id, at)
+    and @window(id) == Window { earliest: 0, latest: ticks.max_time }
+    and not @is_joining(id)
+}
+
+// Like `begins_at`, for a wait that can be retimed by its slip to any time that the clock can read.
+spec fn Kernel.joins_at(self, id: Int, at: Int) -> Bool {
+  @begins_at(id, at)
+    and @window(id) == Window { earliest: 0, latest: ticks.max_time }
+    and @is_joining(id)
+}
+
+internal spec fn Kernel.is_joining(self, id: Int) -> Bool {
+  @run_of(id) is some(run) and run.is_joining
+}
+
+// What one retiming takes up if nothing stops it short: the error that `status` gives, or in a
+// join's wait as much of the slip as fits in half a cycle.
+spec fn Kernel.error_to_retime(self, id: TableId, now: Time) -> Int? {
+  if id >= @tables.size { return none }
+  if @is_joining(id) {
+    half = @tables[id].cycle / 2
+    return max(-half, min(try @slip(try @order_of(id)), half))
+  }
+
+  if @status(id, now) is :running(alignment) { alignment.error() } else { none }
 }
 
 internal spec fn Kernel.window(self, id: Int) -> Window? { @run_of(id)?.window }
 
 // A point's limits give the next alarm its window, which leaves a tick after the point. The end of
-// a cycle passes its own window on, with the part of the limit that didn't fit before it.
+// a cycle passes its own window on, with the part of the limit that didn't fit before it. No wait
+// that follows an event is a join's.
 internal spec fn Kernel.leaves_window(self, before: Kernel, event: Event) -> Bool {
   if event.kind is :finish { return true }
   table = @tables[event.table]
   id = if event.kind is :switch(next) { next } else { event.table }
   window = @window(id) else return false
+  if @is_joining(id) { return false }
   if event.kind is :point(index) {
     point = table.points[index]
     distance = (table.points.get(index + 1)?.offset else table.cycle) - point.offset
@@ -986,11 +1040,12 @@ internal spec fn Kernel.leaves_window(self, before: Kernel, event: Event) -> Boo
     and window.latest == min(was.latest + wait, ticks.max_time)
 }
 
-// The table has the same next stop, alarm and window as it had before.
+// The table has the same next stop and alarm as it had before, and is retimed in the same way.
 internal spec fn Kernel.keeps_place(self, id: Int, before: Kernel) -> Bool {
   @next_stop(id) == before.next_stop(id)
     and @run_of(id)?.due == before.run_of(id)?.due
     and @window(id) == before.window(id)
+    and @is_joining(id) == before.is_joining(id)
 }
 
 // At least as many as the events that polling could still report by `now`. A table has at most two

@@ -22,7 +22,7 @@ data Playing { next: Int, wait: Int, successor: Int? = none, gap: Gap? = none }
 data Cycle { scene: Int, number: Int, table: Int }
 
 // A playing order's cycles, without any that a cue has cut, and the index of the current one.
-data Performance { cycles: List<Cycle>, current: Int }
+data Performance { cycles: List<Cycle>, current: Int, was_joined: Bool }
 
 // `silent_for` is the age of the latest reading, which is negative if it's dated in the future.
 data Model {
@@ -93,11 +93,12 @@ fn Model.check_stopped(self, order: Int) {
   }
 }
 
-fn Model.start_order(edit self, order: Int, delay: Int, current: Int = 0) {
+fn Model.start_order(edit self, order: Int, delay: Int, joined_at: Int? = none) {
   @check_stopped(order)
   cycles = written_cycles(@orders[order])
+  current = joined_at else 0
   @start(cycles[current].table, delay)
-  @performances[order] = Performance { cycles, current }
+  @performances[order] = Performance { cycles, current, was_joined: joined_at is not none }
 }
 
 fn Model.join(edit self, order: Int) {
@@ -241,14 +242,24 @@ fn Model.poll(edit self, delay: Int = 0) -> Event? {
   }
 }
 
+// The slip of the table's order, if that was joined and hasn't played a point since.
+fn Model.slip_since_join(self, id: Int) -> Int? {
+  order = try @order_of(id)
+  if @performances[order]?.was_joined != true or (try @playing[id]).gap is not none { return none }
+  (try @place(order)).slip
+}
+
 fn Model.retime(edit self, id: Int) -> Int {
   var playing = @playing[id] else return 0
   if playing.wait <= 0 { return 0 }
   :running(alignment) = @status(id) else panic("it's running")
   error = alignment.error() else return 0
-  step = error.sign()
+  slip = @slip_since_join(id)
+  wanted = slip else error
+  step = wanted.sign()
   var moved = 0
-  while moved != error and playing.wait + step >= 0 {
+  while moved != wanted and playing.wait + step >= 0 {
+    if slip is not none and 2 * (moved + step).abs() > @plans[id].cycle { break }
     if edit playing.gap is some(gap) {
       is_allowed = -gap.point.max_shorten <= gap.change + step <= gap.point.max_stretch
       if not is_allowed or @now + playing.wait + step <= gap.began { break }

@@ -1,7 +1,7 @@
 // From a join until the first point after it, retiming goes by the order's slip.
 
-import showtime { Kernel }
-import ./helpers { describe, events_until, order, repertoire, walk }
+import showtime { Kernel, Table }
+import ./helpers { describe, events_until, last_time, no_timeout, order, point, repertoire, walk }
 
 // An order of two walks has just been joined, an hour before it begins.
 fn joined() -> Kernel {
@@ -61,4 +61,24 @@ test "once its first point is polled, a joined order goes toward the nearer alig
   expect kernel.poll(3_600_000).map(describe) == "3600000 point(0) no_signal 0"
   expect retime_after(edit kernel, [(3_600_100, 3_600_700)]) == [20]
   expect kernel.place(0, 3_600_100)?.slip == -620
+}
+
+test "half a cycle is rounded down, with the clocks as far apart as they go" {
+  (cycle, half) = each((1, 0), (7, 3), (100_000_000_000_000_000, 50_000_000_000_000_000))
+  (local, show, sign) = each((0, last_time, -1), (last_time, 0, 1))
+  var kernel =
+    Kernel.with_orders([Table.new(cycle, [point(0)])], [order(last_time / 2, [(0, 1)])], no_timeout)
+  kernel.sync(0, 0)
+  kernel.join(0, 0)
+  kernel.sync(local, show)
+  expect kernel.retime(0, 0) == sign * half
+}
+
+test "a joined order stops short at the clock's last time" {
+  var kernel = joined()
+  kernel.stop(walk)
+  kernel.sync(last_time - 200, 3_599_900)
+  kernel.join(0, last_time - 200)
+  expect retime_after(edit kernel, [(last_time - 200, 0), (last_time - 199, 0)]) == [100, 0]
+  expect kernel.alarm(walk) == last_time
 }
