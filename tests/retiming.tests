@@ -112,13 +112,14 @@ test "a queued table follows from the moved end of the cycle" {
   expect events[0].alignment == :in_step(0)
 }
 
-test "a move stops short at the clock's last time" {
+test "a move stops short at its limit or the clock's last time, whichever comes first" {
+  (room, moved) = each((100, 20), (10, 10))
   var kernel = stage()
-  kernel.start(walk, last_time - 100)
+  kernel.start(walk, last_time - room)
   now = last_time - 200
   kernel.sync(now, 600)
-  expect kernel.status(walk, now) == :running(:out_of_step(300))
-  expect kernel.retime(walk, now) == 100 and kernel.alarm(walk) == last_time
+  expect kernel.status(walk, now) == :running(:out_of_step(200 + room))
+  expect kernel.retime(walk, now) == moved and kernel.alarm(walk) == last_time - room + moved
   expect kernel.retime(walk, now) == 0
 }
 

@@ -1,0 +1,41 @@
+// The wait after a table or an order is started has the limits of that table's last point.
+
+import showtime { Kernel, Table }
+import ./helpers { order, point }
+
+fn with_reading(table: Table) -> Kernel {
+  var kernel = Kernel.with_orders([table], [order(2000, [(0, 2)])], 1_000_000)
+  kernel.sync(0, 0)
+  kernel
+}
+
+test "a gong that's started ahead of time is only brought forward as far as its limit" {
+  limit = each(0, 1000)
+  var kernel = with_reading(Table.new(600_000, [point(0, limit, limit)], tolerance: 5))
+  kernel.start(0, 290_000)
+  for moved in [-limit, 0] { expect kernel.retime(0, 0) == moved }
+  expect kernel.alarm(0) == 290_000 - limit
+  expect kernel.status(0, 0) == :running(:out_of_step(limit - 290_000))
+}
+
+type Starting = alone | in_order | after_join
+
+test "a start's retimings count together, and go toward the nearer alignment even in an order" {
+  starting = each(Starting.all)
+  var kernel = with_reading(Table.new(1000, [point(100, 1, 1), point(500, 30, 10)], tolerance: 5))
+  if starting is :after_join {
+    kernel.join(0, 0)
+    kernel.stop(0)
+  }
+
+  if starting is :alone {
+    kernel.start(0, 1200)
+  } else {
+    kernel.start_order(0, 1200)
+    expect kernel.place(0, 0)?.slip == 800
+  }
+
+  expect kernel.retime(0, 0) == -30 and kernel.alarm(0) == 1270
+  kernel.sync(500, 100)
+  expect kernel.retime(0, 500) == 40 and kernel.alarm(0) == 1310
+}
