@@ -348,6 +348,47 @@ pub fn retime_in_gap(
   (first, id)
 }
 
+pub type Start = alone(TableId) | in_order(OrderId)
+
+// Starts a table or an order, and then makes any calls at all until that table's next event.
+// Returns the event, or none if the start was refused, or the calls stop the table or run out.
+pub fn first_event(edit kernel: Kernel, start: Start, at: Time, calls: [Call]) -> Event? {
+  require match start {
+    :alone(id) => id < kernel.tables.size
+    :in_order(order) => order < kernel.orders.size
+  }
+
+  // It's the first point, and within the last point's limits of where the start put it.
+  claim if result is some(event) {
+    points = kernel.tables[event.table].points
+    last = points[points.size - 1]
+    change = event.at - (at + points[0].offset)
+    event.kind == :point(0) and -last.max_shorten <= change <= last.max_stretch
+  }
+
+  id = match start {
+    :alone(alone) => {
+      kernel.start(alone, at) catch _ { return none }
+      alone
+    }
+    :in_order(order) => {
+      kernel.start_order(order, at) catch _ { return none }
+      kernel.orders[order].scenes[0].table
+    }
+  }
+
+  spec started = kernel
+  for call in calls {
+    invariant kernel.next_stop(id) == 0 and kernel.window(id) == started.window(id)
+
+    if stops(kernel, call, id) { return none }
+    event = perform(edit kernel, call) else continue
+    if event.table == id { return event }
+  }
+
+  none
+}
+
 // Joins an order, makes any calls at all, and then retimes it at `later`. Returns its table and the
 // answer, or none if the join was refused, or the calls stopped the order or polled its first
 // point.

@@ -50,11 +50,24 @@ test "a gap is retimed to its limit, before or after a cycle's end or a switch" 
   expect retimed == id and kernel.alarm(id) == due
 }
 
+// Nothing is running, and the order is one cycle of the table, at 100.
+fn before_show() -> Kernel {
+  beat = Table.new(10, [Point { offset: 0, tasks: [], max_stretch: 2 }])
+  order = Order { begins: 100, scenes: [Scene { table: 0, cycles: 1 }] }
+  var kernel = Kernel.with_orders([beat], [order], 1000)
+  kernel.sync(0, 0)
+  kernel
+}
+
+test "a start is followed through a retiming to its first point" {
+  start = each(Start.alone(0), Start.in_order(0))
+  var kernel = before_show()
+  expect first_event(edit kernel, start, 98, [:retime(0, 0), :poll(200)])?.at == 100
+}
+
 test "a join is retimed after a new reading, unless its point has been polled" {
   (now, retimed) = each<(Int, (Int, Int)?)>((99, (0, 3)), (100, none))
-  order = Order { begins: 100, scenes: [Scene { table: 0, cycles: 1 }] }
-  var kernel = Kernel.with_orders([Table.new(10, [Point { offset: 0, tasks: [] }])], [order], 1000)
-  kernel.sync(0, 0)
+  var kernel = before_show()
   expect retime_after_join(edit kernel, 0, 0, [:sync(3, 0), :poll(now)], now) == retimed
 }
 
