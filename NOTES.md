@@ -1,7 +1,7 @@
 # Notes
 
 ## Open questions
-- **Should retiming be able to go beyond a gap's limits?** The ticket has it take up the error, and doesn't mention them. SPEC.md and rule 2 say that no gap changes by more than its limit, so retiming stops there, and leaves the rest of the error to later gaps. A walk with limits of 20 that's 100 early is retimed by 20. None of the ticket's cases reaches a limit.
+None.
 
 ## Rules that must always hold
 1. No point is ever skipped, repeated or played out of order, whatever the signal does and however late the controller wakes.
@@ -18,6 +18,7 @@
 12. No call uses the heap once the kernel is made, or takes longer for a larger count of cycles.
 13. Retiming moves the alarm by exactly its answer, in the direction that rule 3 gives. No other table's alarm moves.
 14. A controller that never retimes gets the same answers as if there were no such call.
+15. However often it's retimed, a started table's first point stays within its last point's limits of where the start put it. So does the first point of a started order.
 
 ## Other rules
 - A table that's queued by `queue` is aligned with its own `origin` too, so that controllers agree whenever they started. One that takes over away from such a time starts out of step, and then corrects.
@@ -35,7 +36,6 @@
 - Retiming takes up the error that `status` gives, even within the tolerance, or in a join's wait the slip. It stops short at `now`, at 4 × 10^18, and at the gap's limits. It answers 0 if the table isn't running, there's no usable signal, or the alarm is at or before `now` or after 4 × 10^18.
 - In a join's wait, half a cycle is rounded down, so a table whose cycle is 1 is never retimed there. `status` still goes by the nearer alignment, so its error can have the opposite sign to the answer.
 - A gap's limits apply to its net change, so a gap that was stretched by 20 can be retimed by -40 if its limits are both 20. After a cycle's end or a switch, retiming has whatever is left of the limits of the last point that was played.
-- The wait after a start or a join follows no point, so it has no limits. Retiming can bring its point before the time that the table was started for.
 - Retiming leaves a cycle's end at least a tick after the last point, so that a queued table never starts on top of it. Nor does it put an alarm before the cycle's end or the switch that began its wait, even if `now` is earlier than that.
 - Retiming makes no event, and no event's correction includes it. Later events and a queued table follow from the moved alarm. An order's slip falls by the answer, and its plan, scene and cycle stay as they were.
 - A `switch` or a `finish` has the alignment of the table that ended, and a correction of 0.

@@ -78,8 +78,9 @@ fn main() {
 598000: moved -150
 599701: task 1, in_step(0)
 ```
-- **Retiming keeps to a gap's limits.** They cover its correction and all of its retimings together, even across a cycle's end or a switch, so give a long gap limits that cover its drift. Later gaps take whatever is left. The wait after a start has no limits.
-- **It goes toward the nearer alignment,** as corrections do. In a long wait, retime before the drift reaches half a cycle, or an order will settle a whole cycle from its plan.
+- **Retiming keeps to a gap's limits.** They cover its correction and all of its retimings together, even across a cycle's end or a switch, so give a long gap limits that cover its drift. Later gaps take whatever is left.
+- **The wait after a start has the limits of the starting table's last point,** whose gap leads to the first point in every later cycle. All of its retimings count together, from where the start put the alarm. Within those limits, the point may come before the time that the table was started for.
+- **Retiming goes toward the nearer alignment,** as corrections do, even after `start_order`. An order that drifts by half a cycle can settle a whole cycle from its plan. So if an order has to follow the show through a long wait before it begins, `join` it.
 - **A join's wait goes by the slip instead.** From a join until the first point after it is polled, one call moves the alarm toward the plan by the order's slip, or by half the table's cycle, rounded down, if that's less. No gap's limits apply. Retime once for each reading there, since each call can move it again. Then one wild reading does little harm, and good ones undo it.
 
 ## Running orders
@@ -139,7 +140,7 @@ There are two limits:
 | `cue(order)` | Makes the current cycle the last of its scene. Later scenes move up in the plan, until the order finishes or is stopped. |
 | `place(order, now)` | A playing order's `scene` and `cycle`, counted from 0. With a signal it has the `slip`: how early its pending alarm is against the plan, not taken around the cycle. |
 | `sync(local, show)`, `drop_signal()` | Records a reading of the show's clock, or forgets it. |
-| `retime(id, now)` | Moves a table's pending alarm to take up the error that `status` gives, and answers with how much later that made it, which is negative for earlier. In a join's wait it takes up the slip instead, by at most half a cycle. It stops short at `now`, at 4 × 10^18 and at the gap's limits. It answers 0 if the table isn't running, there's no usable signal, or the alarm is at or before `now` or after 4 × 10^18. |
+| `retime(id, now)` | Moves a table's pending alarm to take up the error that `status` gives, and answers with how much later that made it, which is negative for earlier. In a join's wait it takes up the slip instead, by at most half a cycle. It stops short at `now`, at 4 × 10^18 and at the limits of the gap, or after a start those of the last point. It answers 0 if the table isn't running, there's no usable signal, or the alarm is at or before `now` or after 4 × 10^18. |
 | `alarm(id)`, `next_alarm()` | A table's one pending alarm, or the earliest of them all. Ask again after `poll`, `retime`, `start`, `start_order`, `join` or `stop`. |
 | `poll(now)` | The next event that's due: a `point`, a `cycle_end`, a `switch` or an order's `finish`. It has the table's `alignment`, and the `correction` to the wait that follows. You may make any other call between polls. |
 | `tasks(event)` | The tasks that an event activates. |
@@ -155,7 +156,7 @@ Both clocks count the same ticks, of a length that you choose, from 0 to 4 × 10
 
 ## What's proved
 **Points and gaps**
-- A table that's started reaches its first point at that point's offset, unless it's retimed.
+- A table or an order that's started reaches its first point at that point's offset, unless it's retimed. However often it is, the point stays within the limits of that table's last point.
 - No point is skipped, repeated or played out of order, whatever calls come in between. That holds until the table or its order is stopped, or the order finishes.
 - The gap from one point to the next is within its limits and at least a tick long, however often it's retimed. A gap across a switch has the limits of the old table's last point.
 - A point activates just the tasks that it lists. The end of a cycle, a switch and a finish activate none.
@@ -181,7 +182,7 @@ Both clocks count the same ticks, of a length that you choose, from 0 to 4 × 10
 - The alarm moves by exactly the answer. It isn't moved to a time before `now` or after 4 × 10^18.
 - From a join until its first point is polled, whatever calls come in between, it never moves the order away from its plan or past it. A call takes up the whole slip, unless it first reaches `now`, 4 × 10^18 or half a cycle, which it never exceeds.
 - In every other wait, it goes toward the nearer alignment and never past it, and the error shrinks by the answer.
-- In those waits it takes up the whole error, unless it first reaches `now`, 4 × 10^18, the gap's limits, or the tick after the point that began the gap. That's for a `now` that isn't before the table's last event. The wait after a start has no limits.
+- In those waits it takes up the whole error, unless it first reaches `now`, 4 × 10^18, the gap's limits, or the tick after the point that began the gap. That's for a `now` that isn't before the table's last event. The wait after a start has the limits of its table's last point.
 - No other alarm moves, and no table gains or loses a point or a switch.
 - It answers 0 and changes nothing in each case that the table of calls lists.
 - An order's slip falls by the answer, and no order's plan, scene or cycle changes.

@@ -380,6 +380,7 @@ pub fn first_event(edit kernel: Kernel, start: Start, at: Time, calls: [Call]) -
   spec started = kernel
   for call in calls {
     invariant kernel.next_stop(id) == 0 and kernel.window(id) == started.window(id)
+    invariant kernel.alarm(id) == started.alarm(id) or is_in_window(kernel, id)
 
     if stops(kernel, call, id) { return none }
     event = perform(edit kernel, call) else continue

@@ -94,7 +94,7 @@ type Due = Int where 0 <= it <= ticks.max_time + 2 * ticks.max_span
 // The times that an alarm can be moved to without taking its gap beyond its limits.
 internal data Window { earliest: Due, latest: Time }
 
-// The wait after a start or a join follows no point, so only the clock's range limits it.
+// Only the clock's range limits the wait after a join.
 const any_time = Window { earliest: 0, latest: ticks.max_time }
 
 // A running table is on its way to `stop`, and reaches it at `due`. It's joining from a join of its
@@ -110,9 +110,17 @@ type Sequel = repeat | successor(TableId) | order(OrderId)
 // is running.
 type State = stopped | queued(TableId) | waiting(OrderId) | running(Run)
 
-// A run whose cycle begins at this time.
-fn Run.new(table: Table, at: Time, sequel: Sequel) -> Run {
-  Run { stop: 0, due: at + table.points[0].offset, window: any_time, sequel }
+// The run of a started table, whose cycle begins at this time. Its wait has the limits of the last
+// point, whose gap leads to the first point in every later cycle.
+fn Run.starting(table: Table, at: Time, sequel: Sequel) -> Run {
+  due = at + table.points[0].offset
+  last = table.points[table.points.size - 1]
+  window = Window {
+    earliest: max(due - last.max_shorten, 0),
+    latest: min(due + last.max_stretch, ticks.max_time),
+  }
+
+  Run { stop: 0, due, window, sequel }
 }
 
 // The run of a joined order, whose cycle begins at this time.
@@ -306,7 +314,7 @@ pub fn Kernel.start(edit self, id: TableId, at: Time) fails Refusal {
   claim every other in 0..@tables.size { other == id or @states[other] == old @states[other] }
 
   if @states[id] is not :stopped { fail :not_stopped(id) }
-  @begin(id, Run.new(@tables[id], at, :repeat))
+  @begin(id, Run.starting(@tables[id], at, :repeat))
 }
 
 fn Kernel.begin(edit self, id: TableId, run: Run) {
@@ -336,7 +344,7 @@ pub fn Kernel.start_order(edit self, order: OrderId, at: Time) fails Refusal {
   }
 
   @check_stopped(order)
-  run = Run.new(@tables[@orders[order].scenes[0].table], at, :order(order))
+  run = Run.starting(@tables[@orders[order].scenes[0].table], at, :order(order))
   @begin_order(order, Cursor { scene: 0, origin: @orders[order].begins }, run)
 }
 
@@ -595,7 +603,8 @@ pub fn Kernel.drop_signal(edit self) {
 
 // Moves a table's pending alarm to take up the error that `status` gives, and returns how much
 // later that made it. The move stops short at `now`, at the clock's last time, and at the limits of
-// the gap that the table is in. An alarm that's already due, or that the clock can't reach, stays.
+// the gap that the table is in, which after a start are its last point's. An alarm that's already
+// due, or that the clock can't reach, stays.
 //
 // From a join until its first point, it takes up the order's slip instead, by at most half a cycle.
 // Call it once for each reading there, since each call can move the alarm again.
@@ -984,10 +993,14 @@ internal spec fn Kernel.begins_at(self, id: Int, at: Int) -> Bool {
   @run_of(id) is some(run) and run.stop == 0 and run.due == at + @tables[id].points[0].offset
 }
 
-// Like `begins_at`, for a wait that can be retimed to any time that the clock can read.
+// Like `begins_at`, for a wait that can be retimed just as far as the last point's limits allow.
 spec fn Kernel.starts_at(self, id: Int, at: Int) -> Bool {
+  points = @tables[id].points
+  last = points[points.size - 1]
   @begins_at(id, at)
-    and @window(id) == Window { earliest: 0, latest: ticks.max_time }
+    and @window(id) is some(window)
+    and window.earliest == max(0, at + points[0].offset - last.max_shorten)
+    and window.latest == min(at + points[0].offset + last.max_stretch, ticks.max_time)
     and not @is_joining(id)
 }
 

@@ -13,16 +13,17 @@ const signal_timeout = 40
 data Plan { cycle: Int, points: List<Point>, tolerance: Int, origin: Int }
 
 // The gap that began when `point` was played at `began`, and how much it has been changed so far.
-data Gap { point: Point, began: Int, change: Int = 0 }
+// The wait after a start counts as the last point's gap, though that point wasn't played.
+data Gap { point: Point, began: Int?, change: Int = 0 }
 
 // `next` is the index of a point, or the number of points for the end of the cycle. `wait` is
-// negative once that's overdue. There's no gap until a point has been played.
+// negative once that's overdue. After a join, there's no gap until a point has been played.
 data Playing { next: Int, wait: Int, successor: Int? = none, gap: Gap? = none }
 
 data Cycle { scene: Int, number: Int, table: Int }
 
 // A playing order's cycles, without any that a cue has cut, and the index of the current one.
-data Performance { cycles: List<Cycle>, current: Int, was_joined: Bool }
+data Performance { cycles: List<Cycle>, current: Int }
 
 // `silent_for` is the age of the latest reading, which is negative if it's dated in the future.
 data Model {
@@ -48,8 +49,13 @@ fn Model.is_queued(self, id: Int) -> Bool {
 
 fn Model.is_stopped(self, id: Int) -> Bool { @playing[id] is none and not @is_queued(id) }
 
-fn Model.start(edit self, id: Int, delay: Int, gap: Gap? = none) {
+fn Model.begin(edit self, id: Int, delay: Int, gap: Gap?) {
   @playing[id] = Playing { next: 0, wait: delay + @plans[id].points[0].offset, gap }
+}
+
+fn Model.start(edit self, id: Int, delay: Int) {
+  last = @plans[id].points.last() else panic("a table has points")
+  @begin(id, delay, Gap { point: last, began: none })
 }
 
 fn Model.stop(edit self, id: Int) {
@@ -93,12 +99,11 @@ fn Model.check_stopped(self, order: Int) {
   }
 }
 
-fn Model.start_order(edit self, order: Int, delay: Int, joined_at: Int? = none) {
+fn Model.start_order(edit self, order: Int, delay: Int) {
   @check_stopped(order)
   cycles = written_cycles(@orders[order])
-  current = joined_at else 0
-  @start(cycles[current].table, delay)
-  @performances[order] = Performance { cycles, current, was_joined: joined_at is not none }
+  @start(cycles[0].table, delay)
+  @performances[order] = Performance { cycles, current: 0 }
 }
 
 fn Model.join(edit self, order: Int) {
@@ -107,7 +112,10 @@ fn Model.join(edit self, order: Int) {
   cycles = written_cycles(@orders[order])
   for current in 0..cycles.size {
     delay = @planned_after(order, cycles[..current]) - show
-    if delay >= 0 { return @start_order(order, delay, current) }
+    if delay < 0 { continue }
+    @begin(cycles[current].table, delay, none)
+    @performances[order] = Performance { cycles, current }
+    return
   }
 
   fail Refusal.no_cycle_left(order)
@@ -189,7 +197,7 @@ fn Model.poll(edit self, delay: Int = 0) -> Event? {
   is_end = playing.next == plan.points.size
   if is_end and playing.successor is some(next) {
     @playing[id] = none
-    @start(next, playing.wait, playing.gap)
+    @begin(next, playing.wait, playing.gap)
     return Event { table: id, at, kind: :switch(next), alignment, correction: 0 }
   }
 
@@ -203,7 +211,7 @@ fn Model.poll(edit self, delay: Int = 0) -> Event? {
     @performances[order] = Performance { ..performance, current: performance.current + 1 }
     if following.number == 0 {
       @playing[id] = none
-      @start(following.table, playing.wait, playing.gap)
+      @begin(following.table, playing.wait, playing.gap)
       return Event { table: id, at, kind: :switch(following.table), alignment, correction: 0 }
     }
   }
@@ -242,28 +250,26 @@ fn Model.poll(edit self, delay: Int = 0) -> Event? {
   }
 }
 
-// The slip of the table's order, if that was joined and hasn't played a point since.
-fn Model.slip_since_join(self, id: Int) -> Int? {
-  order = try @order_of(id)
-  if @performances[order]?.was_joined != true or (try @playing[id]).gap is not none { return none }
-  (try @place(order)).slip
-}
-
 fn Model.retime(edit self, id: Int) -> Int {
   var playing = @playing[id] else return 0
   if playing.wait <= 0 { return 0 }
   :running(alignment) = @status(id) else panic("it's running")
   error = alignment.error() else return 0
-  slip = @slip_since_join(id)
-  wanted = slip else error
+  wanted = if playing.gap is none and @order_of(id) is some(order) {
+    @place(order)?.slip else panic("there's a signal")
+  } else {
+    error
+  }
+
   step = wanted.sign()
   var moved = 0
   while moved != wanted and playing.wait + step >= 0 {
-    if slip is not none and 2 * (moved + step).abs() > @plans[id].cycle { break }
     if edit playing.gap is some(gap) {
       is_allowed = -gap.point.max_shorten <= gap.change + step <= gap.point.max_stretch
-      if not is_allowed or @now + playing.wait + step <= gap.began { break }
+      if not is_allowed or gap.began == @now + playing.wait + step { break }
       gap.change += step
+    } else if 2 * (moved + step).abs() > @plans[id].cycle {
+      break
     }
 
     playing.wait += step

@@ -124,7 +124,7 @@ test "a move stops short at its limit or the clock's last time, whichever comes 
 }
 
 test "an alarm at the clock's last time can be brought forward, and one after it can't" {
-  (due, moved) = each((last_time, -30), (last_time + 1, 0))
+  (due, moved) = each((last_time, -20), (last_time + 1, 0))
   var kernel = stage()
   kernel.start(bow, due - 100)
   now = due - 100
@@ -136,7 +136,7 @@ test "an alarm at the clock's last time can be brought forward, and one after it
 // A retiming that looked at every table would run out of time here.
 test "a hundred thousand tables are retimed, and each becomes the earliest in turn" {
   count = 100_000
-  var kernel = Kernel.new(List.filled(count, Table.new(1_000_000, [point(0)])), 0)
+  var kernel = Kernel.new(List.filled(count, Table.new(1_000_000, [point(0, count)])), 0)
   for id in 0..count { kernel.start(id, 1_000_000) }
   for id in 0..count {
     kernel.sync(0, id + 1)

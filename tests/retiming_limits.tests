@@ -26,8 +26,8 @@ test "a gap's correction counts against its limit" {
   expect kernel.poll(480).map(describe) == "480 point(1) out_of_step(-80) -20"
 }
 
-test "the wait after a start has no limits" {
-  (lead, moved) = each((-500, 500), (499, -499))
+test "the wait after a start has limits too" {
+  (lead, moved) = each((-500, 20), (499, -20))
   var kernel = marching(no_timeout, from: 1000)
   expect retime_by(edit kernel, 0, 0, lead) == moved
 }

@@ -1,7 +1,7 @@
 // The wait after a table or an order is started has the limits of that table's last point.
 
 import showtime { Kernel, Table }
-import ./helpers { order, point }
+import ./helpers { order, point, point_times }
 
 fn with_reading(table: Table) -> Kernel {
   var kernel = Kernel.with_orders([table], [order(2000, [(0, 2)])], 1_000_000)
@@ -38,4 +38,24 @@ test "a start's retimings count together, and go toward the nearer alignment eve
   expect kernel.retime(0, 0) == -30 and kernel.alarm(0) == 1270
   kernel.sync(500, 100)
   expect kernel.retime(0, 500) == 40 and kernel.alarm(0) == 1310
+}
+
+test "a start's point can come before the time it was started for, and later gaps take the rest" {
+  var kernel = with_reading(Table.new(1000, [point(5, 20, 20)]))
+  kernel.start(0, 1050)
+  expect kernel.retime(0, 0) == -20
+  expect point_times(edit kernel, 4000) == [1035, 2015, 3005]
+}
+
+test "a start has all of its last point's limit, however near that is to the cycle's end" {
+  var kernel = with_reading(Table.new(1000, [point(100), point(each(101, 990, 999), 50)]))
+  kernel.start(0, 1200)
+  expect kernel.retime(0, 0) == -50
+}
+
+test "a start whose limit reaches back before the clock's first time stops at now" {
+  var kernel = with_reading(Table.new(1000, [point(0, 900)]))
+  kernel.start(0, 100)
+  kernel.sync(0, 300)
+  expect kernel.retime(0, 0) == -100 and kernel.alarm(0) == 0
 }
