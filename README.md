@@ -83,6 +83,10 @@ fn main() {
 - **Retiming goes toward the nearer alignment,** as corrections do, even after `start_order`. An order that drifts by half a cycle can settle a whole cycle from its plan. So if an order has to follow the show through a long wait before it begins, `join` it.
 - **A join's wait goes by the slip instead.** From a join until the first point after it is polled, one call moves the alarm toward the plan by the order's slip, or by half the table's cycle, rounded down, if that's less. No gap's limits apply. Retime once for each reading there, since each call can move it again. Then one wild reading does little harm, and good ones undo it.
 
+The wait after a switch has two limits:
+- **It has the limits of the old table's last point,** which may not cover the drift of a long wait. To give it limits of its own, put a point with no tasks at the new table's offset 0.
+- **Polling doesn't shorten it.** So a late run of one-cycle scenes, whose only point is on the cycle's last tick, catches up only by retiming. Retime after each reading, as above, or retime the new table as you poll each `switch`.
+
 ## Running orders
 An order plays a list of scenes, each of which is a table and a number of cycles, and then finishes. Its *plan* has each cycle begin at the order's beginning in show time, plus the written lengths of all the cycles before it. A scene aligns with its planned beginning in place of its table's origin.
 
@@ -122,9 +126,10 @@ fn main() {
 ```
 While an order plays, one of its tables is running and the others are queued, even those whose scenes are over. Nothing can be queued after any of them, and stopping any of them stops the whole order, with no event. Other tables and orders can run beside it.
 
-There are two limits:
+There are three limits:
 - **A scene that's out by whole cycles counts as in step,** since it's corrected and judged by the nearer alignment around its cycle. Only its slip shows that, so ask `place`.
 - **Joining knows nothing of earlier cues.** It goes by the plan as written, so a controller that joins after a cue has cut a scene is behind those that were cued.
+- **A cue near a cycle's end can reach two controllers in different cycles.** They're then a cycle apart for good, and both have a slip of 0. To be safe, agree on a scene and a cycle that's still to come, and have each controller cue when its `place` first gives those. Ask after each event, since a controller that wakes late can poll through a whole cycle.
 
 ## Calls
 | Call | What it does |
@@ -146,7 +151,7 @@ There are two limits:
 | `tasks(event)` | The tasks that an event activates. |
 | `status(id, now)`, `is_in_step(id, now)` | Whether a table is stopped, queued or running, and how it compares with show time, going by its pending alarm and how overdue that is. |
 
-A controller that wakes late should poll until there's no event before it calls `queue` or `cue`. Otherwise the switch can come at a cycle's end that's already past, and the new table's missed points all play at once.
+A controller that wakes late should poll until there's no event before it calls `queue` or `cue`. Otherwise the switch can come at a cycle's end that's already past, and the new table's missed points all play at once. A cue at an agreed place is the exception: make it as soon as `place` gives that, even between polls.
 
 A call that's given `now` doesn't use a reading whose local time is more than the timeout after `now`, and answers as it does without a signal. One that's exactly the timeout ahead is used. The reading isn't forgotten, so it counts once the clock comes that near. `poll` goes by its `now` for this, so a controller that wakes late, takes a reading and then polls has all of its missed events corrected.
 
@@ -217,6 +222,7 @@ Both clocks count the same ticks, of a length that you choose, from 0 to 4 × 10
 ## What's only tested
 - That a table with a drifting clock locks on and stays in step, which needs limits and a tolerance that cover the drift over a gap. With retiming, the tolerance only has to cover the drift between readings.
 - That an order which is joined an hour early, and retimed once for each reading, plays on its plan after an outage and wild readings. That needs enough good readings before its first point.
+- The ways around the limits of a cue, and of the wait after a switch.
 - That `poll` and `retime` stay quick with 100,000 tables, and `poll` with 200,000 scenes, and that a count of 10^15 slows nothing down. No limit on a call's time is proved.
 - What's 0 if it's left out, how large a time or a cycle can be, the wording of refusals, which fault is named when a table or a kernel's orders have several, and the demo.
 - The whole kernel is also compared with a tick-by-tick model, over random tables, orders, commands, readings and stalls, with and without retiming.

@@ -1,7 +1,10 @@
 // Cutting a scene short.
 
 import showtime { Kernel, Place, Refusal }
-import ./helpers { events_until, long_show, outline, short_show, short_show_outline, theater, walk }
+import ./helpers {
+  dance, events_until, long_show, no_timeout, order, outline, repertoire, short_show,
+  short_show_outline, theater, walk,
+}
 
 // Plays until `now`, with no error allowed, and outlines the switches and the finish.
 fn scene_ends(edit kernel: Kernel, now: Int) -> List<Text> {
@@ -63,4 +66,41 @@ test "only a playing order can be cued, even if another is playing its tables" {
   expect kernel.cue(long_show) fails :not_playing(long_show)
   expect outline(events_until(edit kernel, 9000)) == short_show_outline
   expect "{Refusal.not_playing(1)}" == "order 1 isn't playing"
+}
+
+// This controller's clock is `behind` the show's, and its order of eight walks and a dance has
+// begun at 0 on that clock.
+fn controller(behind: Int) -> Kernel {
+  var kernel = Kernel.with_orders(repertoire(), [order(0, [(walk, 8), (dance, 1)])], no_timeout)
+  kernel.start_order(0, 0)
+  _ = events_until(edit kernel, 1600)
+  kernel.sync(1600, 1600 + behind)
+  kernel
+}
+
+test "a cue near a cycle's end can leave two controllers a cycle apart, each with no slip" {
+  (behind, finish) = each((0, 5400), (3, 4400))
+  var kernel = controller(behind)
+  _ = events_until(edit kernel, 2001 - behind)
+  kernel.cue(0)
+  _ = events_until(edit kernel, 4000)
+  expect kernel.place(0, 4000)?.slip == 0 and kernel.alarm(dance) is not none
+  expect events_until(edit kernel, 9000).last()?.at == finish - behind
+}
+
+test "controllers that cue at an agreed place finish together, however late they wake" {
+  behind = each(-3, 0, 3)
+  var kernel = controller(behind)
+  var finish: Int? = none
+  for now in [each(2001, 4500), 9000] {
+    while kernel.poll(now) is some(event) {
+      if kernel.place(0, now) is some(place) and place.scene == 0 and place.cycle == 2 {
+        kernel.cue(0)
+      }
+
+      if event.kind is :finish { finish = event.at + behind }
+    }
+  }
+
+  expect finish == 5400
 }

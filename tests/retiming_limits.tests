@@ -1,7 +1,9 @@
 // Retiming keeps to a gap's limits, and shares them with the corrections that `poll` makes.
 
-import showtime { Kernel, Table }
-import ./helpers { describe, events_until, last_time, marching, no_timeout, order, point }
+import showtime { Kernel, Point, Table }
+import ./helpers {
+  describe, events_until, last_time, marching, no_timeout, order, point, repertoire, walk,
+}
 
 // Takes a reading that has the show `lead` ahead of the controller, and retimes the table.
 fn retime_by(edit kernel: Kernel, id: Int, now: Int, lead: Int) -> Int {
@@ -81,4 +83,30 @@ test "the longest gap can be retimed by half a cycle, with the clocks as far apa
   kernel.sync(last_time, show)
   expect kernel.retime(0, now) == moved and kernel.alarm(0) == now + cycle + moved
   expect kernel.status(0, now) == :running(:in_step(0))
+}
+
+test "a point with no tasks gives a long wait after a switch its own limits" {
+  stroke = point(599_000)
+  silent = Point { offset: 0, tasks: [], max_shorten: 1000, max_stretch: 1000 }
+  (points, moved, alarm) =
+    each<(List<Point>, Int, Int)>(([stroke], -20, 599_980), ([silent, stroke], -300, 599_700))
+  tables = [repertoire()[walk], Table.new(600_000, points, tolerance: 5)]
+  var kernel = Kernel.with_orders(tables, [order(0, [(0, 1), (1, 1)])], 1_000_000)
+  kernel.sync(0, 0)
+  kernel.start_order(0, 0)
+  _ = events_until(edit kernel, 1000)
+  kernel.sync(599_000, 599_300)
+  expect kernel.retime(1, 599_000) == moved and kernel.alarm(1) == alarm
+}
+
+test "late one-cycle scenes, whose only point is on the last tick, catch up only by retiming" {
+  (retimes, finish) = each((false, 8100), (true, 8000))
+  tables = [Table.new(1000, [point(999, 20, 20)])]
+  var kernel = Kernel.with_orders(tables, [order(0, List.filled(8, (0, 1)))], no_timeout)
+  kernel.sync(0, 0)
+  kernel.start_order(0, 100)
+  while kernel.next_alarm() is some(now) and kernel.poll(now) is some(event) {
+    if retimes and event.kind is :switch(next) { _ = kernel.retime(next, now) }
+    expect (event.kind is :finish) == (event.at == finish)
+  }
 }
