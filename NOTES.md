@@ -1,7 +1,7 @@
 # Notes
 
 ## Open questions
-None.
+- **Should a call in a join's wait stop just short of half a cycle?** It moves by up to half, as the ticket says. If a wild reading moves walk 500 later, and no good one comes before the first point, the order is exactly half a cycle late. It then stretches until it's a whole cycle late, and says that it's in step.
 
 ## Rules that must always hold
 1. No point is ever skipped, repeated or played out of order, whatever the signal does and however late the controller wakes.

@@ -81,9 +81,9 @@ fn main() {
 - **Retiming keeps to a gap's limits.** They cover its correction and all of its retimings together, even across a cycle's end or a switch, so give a long gap limits that cover its drift. Later gaps take whatever is left.
 - **The wait after a start has the limits of the starting table's last point,** whose gap leads to the first point in every later cycle. All of its retimings count together, from where the start put the alarm. Within those limits, the point may come before the time that the table was started for.
 - **Retiming goes toward the nearer alignment,** as corrections do, even after `start_order`. An order that drifts by half a cycle can settle a whole cycle from its plan. So if an order has to follow the show through a long wait before it begins, `join` it.
-- **A join's wait goes by the slip instead.** From a join until the first point after it is polled, one call moves the alarm toward the plan by the order's slip, or by half the table's cycle, rounded down, if that's less. No gap's limits apply. Retime once for each reading there, since each call can move it again. Then one wild reading does little harm, and good ones undo it.
+- **A join's wait goes by the slip instead.** From a join until the first point after it is polled, one call moves the alarm toward the plan by the order's slip, or by half the table's cycle, rounded down, if that's less. No gap's limits apply. Retime once for each reading there, since each call can move it again. Then one wild reading does little harm, and good ones undo it if they come before the point.
 
-The wait after a switch has two limits:
+Take care with the wait after a switch:
 - **It has the limits of the old table's last point,** which may not cover the drift of a long wait. To give it limits of its own, put a point with no tasks at the new table's offset 0.
 - **Polling doesn't shorten it.** So a late run of one-cycle scenes, whose only point is on the cycle's last tick, catches up only by retiming. Retime after each reading, as above, or retime the new table as you poll each `switch`.
 

@@ -82,3 +82,16 @@ test "a joined order stops short at the clock's last time" {
   expect retime_after(edit kernel, [(last_time - 200, 0), (last_time - 199, 0)]) == [100, 0]
   expect kernel.alarm(walk) == last_time
 }
+
+// At exactly half a cycle, a table stretches. NOTES.md puts this to the owner.
+test "a wild reading that isn't undone before the first point can still cost a whole cycle" {
+  (show, slip) = each((0, -1000), (9_000_000, 0))
+  var kernel = Kernel.with_orders(repertoire(), [order(3_600_000, [(walk, 20)])], 1_000_000)
+  kernel.sync(0, 0)
+  kernel.join(0, 0)
+  expect retime_after(edit kernel, [(3_599_000, show)])[0].abs() == 500
+  _ = events_until(edit kernel, 3_600_500)
+  kernel.sync(3_600_600, 3_600_600)
+  _ = events_until(edit kernel, 3_618_000)
+  expect kernel.place(0, 3_618_000)?.slip == slip and kernel.is_in_step(walk, 3_618_000)
+}
