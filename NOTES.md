@@ -1,24 +1,16 @@
 # Notes
 
-## Open questions
-- **Should a call in a join's wait stop just short of half a cycle?** It moves by up to half, as the ticket says. If a wild reading moves walk 500 later, and no good one comes before the first point, the order is exactly half a cycle late. It then stretches until it's a whole cycle late, and says that it's in step.
-
 ## Rules that must always hold
 1. No point is ever skipped, repeated or played out of order, whatever the signal does and however late the controller wakes.
-2. No gap is stretched or shortened by more than its limit, including the gap that crosses the end of a cycle or a switch. Its corrections and all of its retimings count together.
-3. A table corrects toward the nearer alignment around its cycle, and never past it. The one exception is retiming in a join's wait, which lasts until the first point after the join is polled. That never moves the order away from its plan or past it, nor by more than half a cycle in one call.
-4. A table that's queued after another starts exactly when the current cycle ends. An order's tables are also reported as queued, and wait for their scenes.
-5. When the signal disappears, the tables keep running, and none says that it's in step.
+2. No gap is stretched or shortened by more than its limit, including the gap that crosses the end of a cycle or a switch. Its corrections and all of its retimings count together. The wait after a table or an order is started has the limits of that table's last point, counted from where the start put the alarm.
+3. A table is corrected or retimed toward the nearer alignment around its cycle, and never past it. The one exception is retiming in a join's wait, which never moves the order away from its plan or past it, nor by more than half a cycle in one call. A retiming moves its table's alarm by exactly its answer, and moves no other.
+4. A queued table starts exactly when the current cycle ends, and a scene exactly when the one before it ends. A change of scene never alters the slip.
+5. Without a usable reading the tables keep running, and no call corrects a gap, retimes an alarm, says that a table is in step, joins an order or gives a slip. A reading isn't usable if it's been dropped, has expired, or is dated more than the timeout after the time that the call was given.
 6. A running table has exactly one pending alarm, and nothing happens before its alarm.
-7. No call corrects a gap, retimes an alarm, says that a table is in step, joins an order or gives a slip by a reading that's dated more than the timeout after the time that the call was given.
-8. A table isn't in step if playing its overdue event at `now` would be later than its tolerance allows. Being overdue never puts a table in step.
-9. An order plays its scenes in order, each for exactly its cycles, less any cut by a cue or a join, whatever the signal does and however late the controller wakes.
-10. A scene begins exactly when the one before it ends, and the change never alters the slip.
-11. A refused call changes nothing.
-12. No call uses the heap once the kernel is made, or takes longer for a larger count of cycles.
-13. Retiming moves the alarm by exactly its answer, in the direction that rule 3 gives. No other table's alarm moves.
-14. A controller that never retimes gets the same answers as if there were no such call.
-15. However often it's retimed, a started table's first point stays within its last point's limits of where the start put it. So does the first point of a started order.
+7. A table isn't in step if playing its overdue event at `now` would be later than its tolerance allows. Being overdue never puts a table in step.
+8. An order plays its scenes in order, each for exactly its cycles, less any cut by a cue or a join, whatever the signal does and however late the controller wakes.
+9. A refused call changes nothing.
+10. No call uses the heap once the kernel is made, or takes longer for a larger count of cycles.
 
 ## Other rules
 - A table that's queued by `queue` is aligned with its own `origin` too, so that controllers agree whenever they started. One that takes over away from such a time starts out of step, and then corrects.

@@ -126,8 +126,9 @@ fn main() {
 ```
 While an order plays, one of its tables is running and the others are queued, even those whose scenes are over. Nothing can be queued after any of them, and stopping any of them stops the whole order, with no event. Other tables and orders can run beside it.
 
-There are three limits:
+There are four limits:
 - **A scene that's out by whole cycles counts as in step,** since it's corrected and judged by the nearer alignment around its cycle. Only its slip shows that, so ask `place`.
+- **A wild reading in a join's wait can leave the order a whole cycle out,** if it isn't undone before the first point. Only the order's slip shows that.
 - **Joining knows nothing of earlier cues.** It goes by the plan as written, so a controller that joins after a cue has cut a scene is behind those that were cued.
 - **A cue near a cycle's end can reach two controllers in different cycles.** They're then a cycle apart for good, and both have a slip of 0. To be safe, agree on a scene and a cycle that's still to come, and have each controller cue when its `place` first gives those. Ask after each event, since a controller that wakes late can poll through a whole cycle.
 

@@ -83,7 +83,7 @@ test "a joined order stops short at the clock's last time" {
   expect kernel.alarm(walk) == last_time
 }
 
-// At exactly half a cycle, a table stretches. NOTES.md puts this to the owner.
+// At exactly half a cycle, a table stretches. README.md lists this among the limits.
 test "a wild reading that isn't undone before the first point can still cost a whole cycle" {
   (show, slip) = each((0, -1000), (9_000_000, 0))
   var kernel = Kernel.with_orders(repertoire(), [order(3_600_000, [(walk, 20)])], 1_000_000)
