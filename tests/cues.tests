@@ -2,8 +2,8 @@
 
 import showtime { Kernel, Place, Refusal }
 import ./helpers {
-  dance, events_until, long_show, no_timeout, order, outline, repertoire, short_show,
-  short_show_outline, theater, walk,
+  bow, dance, events_until, long_show, no_timeout, order, outline, repertoire, short_show,
+  short_show_outline, stage, theater, walk,
 }
 
 // Plays until `now`, with no error allowed, and outlines the switches and the finish.
@@ -58,6 +58,16 @@ test "a cue in a scene's last cycle cuts nothing" {
   events.extend(events_until(edit kernel, 9000))
   expect outline(events) == short_show_outline
   expect events.all(event => event.alignment == :in_step(0))
+}
+
+test "a cue in the last scene brings the finish forward" {
+  var kernel = stage([order(0, [(bow, 1), (walk, 5)])])
+  kernel.start_order(0, at: 0)
+  _ = events_until(edit kernel, 1800)
+  kernel.cue(0)
+  expect kernel.place(0, 0) == Place { scene: 1, cycle: 1, slip: 0 }
+  expect outline(events_until(edit kernel, 9000)) == ["2200 {walk} point(1)", "2700 {walk} finish"]
+  for id in [bow, walk] { expect kernel.status(id, 0) == :stopped }
 }
 
 test "only a playing order can be cued, even if another is playing its tables" {

@@ -54,6 +54,13 @@ pub fn order(begins: Time, scenes: [(Int, Int)]) -> Order {
   Order { begins, scenes: scenes.map(((id, cycles)) => Scene { table: id, cycles }) }
 }
 
+// Nothing is running, and the two clocks agree.
+pub fn stage(orders: [Order] = [], tables: [Table] = repertoire()) -> Kernel {
+  var kernel = Kernel.with_orders(tables, orders, 1_000_000)
+  kernel.sync(0, 0)
+  kernel
+}
+
 // These are the ids of `theater`'s orders.
 pub const short_show = 0
 pub const long_show = 1

@@ -3,7 +3,7 @@
 import showtime { Event, Kernel, Refusal, Status }
 import ./helpers {
   bow, dance, describe, events_until, long_show, no_timeout, order, outline, repertoire, short_show,
-  short_show_outline, theater, walk, wave,
+  short_show_outline, stage, theater, walk, wave,
 }
 
 fn statuses(kernel: Kernel, now: Int) -> List<Status> {
@@ -38,6 +38,13 @@ test "a table goes by its own origin again once its order has finished" {
   _ = events_until(edit kernel, 9000)
   kernel.start(dance, at: 9000)
   expect kernel.status(dance, 9000) == :running(:out_of_step(200))
+}
+
+test "an aligned start goes by the table's own origin, even in an order" {
+  var kernel = stage([order(300, [(walk, 2)])])
+  kernel.start_order(0, at: 300)
+  expect kernel.status(walk, 100) == :running(:in_step(0))
+  expect kernel.aligned_start(walk, 100) == 1000
 }
 
 test "an order that starts late catches up with its plan, across its scenes" {

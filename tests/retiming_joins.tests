@@ -1,7 +1,10 @@
 // From a join until the first point after it, retiming goes by the order's slip.
 
-import showtime { Kernel, Table }
-import ./helpers { describe, events_until, last_time, no_timeout, order, point, repertoire, walk }
+import showtime { Kernel, Place, Table }
+import ./helpers {
+  bow, dance, describe, events_until, last_time, no_timeout, order, outline, point, repertoire,
+  stage, walk,
+}
 
 // An order of two walks has just been joined, an hour before it begins.
 fn joined() -> Kernel {
@@ -63,6 +66,46 @@ test "once its first point is polled, a joined order goes toward the nearer alig
   expect kernel.place(0, 3_600_100)?.slip == -620
 }
 
+test "a cue doesn't end a join's wait" {
+  var kernel = stage([order(0, [(walk, 8), (bow, 1)])])
+  kernel.join(0, 2100)
+  expect kernel.place(0, 2100) == Place { scene: 0, cycle: 3, slip: 0 }
+  expect kernel.alarm(walk) == 3000
+  kernel.cue(0)
+  kernel.sync(2200, 2800)
+  expect kernel.place(0, 2200)?.slip == -600
+  for moved in [-500, -100, 0] { expect kernel.retime(walk, 2200) == moved }
+  events = events_until(edit kernel, 9000)
+  expect events.all(event => event.alignment == :in_step(0) and event.correction == 0)
+  expect outline(events) == [
+    "2400 {walk} point(0)",
+    "2900 {walk} point(1)",
+    "3400 {walk} switch({bow})",
+    "3500 {bow} point(0)",
+    "4100 {bow} finish",
+  ]
+}
+
+test "a join's alarm that's already due isn't retimed" {
+  var kernel = stage([order(10_000, [(walk, 2)])])
+  kernel.join(0, 0)
+  kernel.sync(10_000, 9400)
+  expect kernel.place(0, 10_000)?.slip == 600
+  expect kernel.retime(walk, 10_000) == 0
+  expect kernel.poll(10_000).map(describe) == "10000 point(0) out_of_step(-400) -20"
+  expect kernel.place(0, 10_000)?.slip == 620
+}
+
+test "each joined order is retimed by its own table's half cycle" {
+  var kernel = stage([order(10_000, [(walk, 2)]), order(10_000, [(dance, 1)])])
+  for id in [0, 1] { kernel.join(id, 0) }
+  kernel.sync(1000, 2500)
+  expect kernel.retime(walk, 1000) == -500
+  expect kernel.place(0, 1000)?.slip == -1000 and kernel.place(1, 1000)?.slip == -1500
+  expect kernel.retime(dance, 1000) == -1200
+  expect kernel.place(1, 1000)?.slip == -300 and kernel.next_alarm() == 8800
+}
+
 test "half a cycle is rounded down, with the clocks as far apart as they go" {
   (cycle, half) = each((1, 0), (7, 3), (100_000_000_000_000_000, 50_000_000_000_000_000))
   (local, show, sign) = each((0, last_time, -1), (last_time, 0, 1))
@@ -81,6 +124,17 @@ test "a joined order stops short at the clock's last time" {
   kernel.join(0, last_time - 200)
   expect retime_after(edit kernel, [(last_time - 200, 0), (last_time - 199, 0)]) == [100, 0]
   expect kernel.alarm(walk) == last_time
+}
+
+test "a join's first point may fall after the clock's last time, where it isn't retimed" {
+  var kernel = stage([order(1000, [(bow, 1)])])
+  kernel.sync(last_time - 50, 950)
+  kernel.join(0, last_time - 50)
+  expect kernel.alarm(bow) == last_time + 100
+  kernel.sync(last_time - 40, 1200)
+  expect kernel.place(0, last_time - 40)?.slip == -240
+  expect kernel.retime(bow, last_time - 40) == 0
+  expect kernel.poll(last_time) is none
 }
 
 // At exactly half a cycle, a table stretches. README.md lists this among the limits.

@@ -1,7 +1,7 @@
 // The wait after a table or an order is started has the limits of that table's last point.
 
 import showtime { Kernel, Table }
-import ./helpers { order, point, point_times }
+import ./helpers { bow, describe, events_until, order, point, point_times, stage, walk }
 
 fn with_reading(table: Table) -> Kernel {
   var kernel = Kernel.with_orders([table], [order(2000, [(0, 2)])], 1_000_000)
@@ -45,6 +45,20 @@ test "a start's point can come before the time it was started for, and later gap
   kernel.start(0, 1050)
   expect kernel.retime(0, 0) == -20
   expect point_times(edit kernel, 4000) == [1035, 2015, 3005]
+}
+
+test "a queued table follows from a retimed start" {
+  var kernel = stage()
+  kernel.start(walk, 1050)
+  kernel.queue(bow, after: walk)
+  expect kernel.retime(walk, 0) == -20
+  expect kernel.retime(bow, 0) == 0
+  expect events_until(edit kernel, 2100).map(event => (Int(event.table), describe(event))) == [
+    (walk, "1030 point(0) out_of_step(-30) -20"),
+    (walk, "1510 point(1) out_of_step(-10) -10"),
+    (walk, "2000 switch({bow}) in_step(0) 0"),
+    (bow, "2100 point(0) out_of_step(100) 20"),
+  ]
 }
 
 test "a start has all of its last point's limit, however near that is to the cycle's end" {
