@@ -3,6 +3,9 @@
 import showtime { InvalidOrder, Kernel, Order, OrderFault }
 import ./helpers { bow, dance, last_time, no_timeout, order, repertoire, walk }
 
+// This is the first id that the repertoire doesn't have.
+const missing = repertoire().size
+
 fn fault_of(checked: Order) -> OrderFault? {
   _ = Kernel.with_orders(repertoire(), [checked], no_timeout) catch InvalidOrder(reason) {
     return reason.fault
@@ -27,11 +30,11 @@ test "an order whose length doesn't fit in 64 bits is refused" {
 test "an order needs scenes, each with one of the kernel's tables and at least one cycle" {
   expect fault_of(order(0, [])) == :no_scenes
   expect fault_of(order(0, [(walk, 1), (bow, each(0, -1, Int.min_value()))])) == :no_cycles(1)
-  expect fault_of(order(0, [(walk, 1), (4, 1)])) == :missing_table(1)
+  expect fault_of(order(0, [(walk, 1), (missing, 1)])) == :missing_table(1)
 }
 
 test "a refusal names the first order and scene that are at fault" {
-  orders = [order(0, [(walk, 1)]), order(0, [(walk, 1), (bow, 0), (4, 1)]), order(0, [])]
+  orders = [order(0, [(walk, 1)]), order(0, [(walk, 1), (bow, 0), (missing, 1)]), order(0, [])]
   expect Kernel.with_orders(repertoire(), orders, no_timeout) fails InvalidOrder {
     order: 1,
     fault: :no_cycles(1),

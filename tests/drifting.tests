@@ -10,7 +10,7 @@ const tolerance = 25
 // Parts per million that the show's clock gains on the controller's.
 type Drift = Int where -3000 <= it <= 3000
 
-fn dance() -> List<Point> {
+fn uneven_points() -> List<Point> {
   [point(700, 40, 30), point(3000, 60, 50), point(9990, 30, 40)]
 }
 
@@ -20,7 +20,7 @@ fn show_at(local: Int, head_start: Int, drift: Drift) -> Int {
 
 // How far a point was from its place in the show, in either direction.
 fn true_error(index: Size, show_time: Int) -> Int {
-  late = (show_time - dance()[index].offset).floor_mod(cycle)
+  late = (show_time - uneven_points()[index].offset).floor_mod(cycle)
   min(late, cycle - late)
 }
 
@@ -30,7 +30,7 @@ test "a drifting controller locks on, rides out an outage and locks on again" (
   seed: Int,
 ) {
   var rng = random.new(seed)
-  var kernel = Kernel.new([Table.new(cycle, dance(), tolerance)], 2000)
+  var kernel = Kernel.new([Table.new(cycle, uneven_points(), tolerance)], 2000)
   kernel.start(0, 0)
   var now = 0, played = 0
   while now < 160 * cycle {
@@ -55,7 +55,7 @@ test "a drifting controller locks on, rides out an outage and locks on again" (
 
 test "every error is gone after the fewest whole cycles that the limits allow" {
   error = each(-4999, -1301, -1300, -130, -1, 1, 120, 1200, 1201, 5000)
-  var kernel = Kernel.new([Table.new(cycle, dance())], no_timeout)
+  var kernel = Kernel.new([Table.new(cycle, uneven_points())], no_timeout)
   kernel.start(0, 0)
   kernel.sync(0, cycle - error)
   cycles = if error > 0 { error.ceil_div(30 + 50 + 40) } else { (-error).ceil_div(40 + 60 + 30) }

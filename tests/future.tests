@@ -1,9 +1,9 @@
 // Readings whose local time is after the `now` that a call is given.
 
-import ./helpers { describe, events_until, marching, no_timeout }
+import ./helpers { describe, events_until, last_time, no_timeout, walking }
 
 test "a reading that's dated far in the future doesn't hide an outage" {
-  var kernel = marching(200)
+  var kernel = walking(200)
   kernel.sync(1_000_000, 0)
   events = events_until(edit kernel, 900_000)
   expect events.size == 2701
@@ -13,7 +13,7 @@ test "a reading that's dated far in the future doesn't hide an outage" {
 }
 
 test "a reading counts once the clock is within the timeout of its date" {
-  var kernel = marching(200)
+  var kernel = walking(200)
   kernel.sync(700, 730)
   expect events_until(edit kernel, 499).map(describe) == ["0 point(0) no_signal 0"]
   expect kernel.status(0, 499) == :running(:no_signal) and kernel.aligned_start(0, 499) is none
@@ -23,7 +23,7 @@ test "a reading counts once the clock is within the timeout of its date" {
 }
 
 test "a controller that wakes late and takes a reading has its missed events corrected" {
-  var kernel = marching(200)
+  var kernel = walking(200)
   kernel.sync(5000, 5030)
   expect events_until(edit kernel, 5000)[..3].map(describe) == [
     "0 point(0) out_of_step(-30) -20",
@@ -33,7 +33,7 @@ test "a controller that wakes late and takes a reading has its missed events cor
 }
 
 test "a reading that's too far ahead replaces a good one, until the next" {
-  var kernel = marching(200)
+  var kernel = walking(200)
   kernel.sync(0, 30)
   kernel.sync(1_000_000, 0)
   expect events_until(edit kernel, 0).map(describe) == ["0 point(0) no_signal 0"]
@@ -42,11 +42,10 @@ test "a reading that's too far ahead replaces a good one, until the next" {
 }
 
 test "the limit holds with a reading at the far end of the clock" {
-  last = 4_000_000_000_000_000_000
-  signal_timeout = each(0, last - 1, last, no_timeout)
-  var kernel = marching(signal_timeout)
-  kernel.sync(last, last)
-  is_used = signal_timeout >= last
+  signal_timeout = each(0, last_time - 1, last_time, no_timeout)
+  var kernel = walking(signal_timeout)
+  kernel.sync(last_time, last_time)
+  is_used = signal_timeout >= last_time
   expect kernel.is_in_step(0, 0) == is_used
   expect kernel.aligned_start(0, 0) == if is_used { 0 } else { none }
   expect kernel.poll(0)?.alignment == if is_used { :in_step(0) } else { :no_signal }

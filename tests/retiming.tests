@@ -1,20 +1,12 @@
 // Moving an alarm that's already set, to take up the error that a new reading shows.
 
 import showtime { Kernel, Place, Table }
-import ./helpers { bow, describe, events_until, last_time, order, outline, point, repertoire, walk }
-
-const gong = 4
-
-// Nothing is running, and the clocks agree. The one order is two cycles of the walk, in an hour.
-fn stage() -> Kernel {
-  tables = repertoire() + [Table.new(600_000, [point(0, 1000, 1000)], tolerance: 5)]
-  var kernel = Kernel.with_orders(tables, [order(3_600_000, [(walk, 2)])], 1_000_000)
-  kernel.sync(0, 0)
-  kernel
+import ./helpers {
+  bow, describe, events_until, gong, joined, last_time, outline, point, stage, walk,
 }
 
 // The table has just played its point at 0.
-fn playing(id: Int) -> Kernel {
+fn after_first_point(id: Int) -> Kernel {
   var kernel = stage()
   kernel.start(id, 0)
   _ = kernel.poll(0)
@@ -22,8 +14,7 @@ fn playing(id: Int) -> Kernel {
 }
 
 test "an order that's joined an hour early begins and finishes on time" {
-  var kernel = stage()
-  kernel.join(0, 0)
+  var kernel = joined()
   for (local, show) in [(1_000_000, 1_000_200), (2_000_000, 2_000_400), (3_000_000, 3_000_600)] {
     kernel.sync(local, show)
     expect kernel.retime(walk, local) == -200
@@ -44,7 +35,7 @@ test "an order that's joined an hour early begins and finishes on time" {
 
 test "a gong strikes on time after a long wait" {
   (show, moved, stroke) = each((599_300, -300, 599_700), (598_700, 300, 600_300))
-  var kernel = playing(gong)
+  var kernel = after_first_point(gong)
   kernel.sync(599_000, show)
   expect kernel.retime(gong, 599_000) == moved
   expect events_until(edit kernel, 601_000).map(describe)
@@ -52,7 +43,7 @@ test "a gong strikes on time after a long wait" {
 }
 
 test "an alarm can be retimed again, even for an error within the tolerance" {
-  var kernel = playing(walk)
+  var kernel = after_first_point(walk)
   kernel.sync(100, 92)
   expect kernel.status(walk, 100) == :running(:out_of_step(8))
   expect kernel.retime(walk, 100) == 8
@@ -64,7 +55,7 @@ test "an alarm can be retimed again, even for an error within the tolerance" {
 }
 
 test "a move stops short at now, and the next gap takes the rest" {
-  var kernel = playing(walk)
+  var kernel = after_first_point(walk)
   kernel.sync(495, 510)
   expect kernel.retime(walk, 495) == -5
   expect kernel.poll(495).map(describe) == "495 point(1) out_of_step(-10) -10"
@@ -78,7 +69,7 @@ fn expect_no_move(edit kernel: Kernel, id: Int, now: Int) {
 }
 
 test "nothing moves if the alarm is due, the table isn't running or there's no usable signal" {
-  var kernel = playing(walk)
+  var kernel = after_first_point(walk)
   kernel.sync(100, 92)
   for now in [500, 600] { expect_no_move(edit kernel, walk, now) }
 
@@ -94,8 +85,7 @@ test "nothing moves if the alarm is due, the table isn't running or there's no u
 
 test "a reading has to be fresh at now, and needn't last until the alarm" {
   (now, moved) = each((1_000_000, -200), (1_000_001, 0))
-  var kernel = stage()
-  kernel.join(0, 0)
+  var kernel = joined()
   kernel.sync(0, 200)
   expect kernel.retime(walk, now) == moved
 }

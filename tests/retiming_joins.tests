@@ -2,16 +2,8 @@
 
 import showtime { Kernel, Place, Table }
 import ./helpers {
-  bow, dance, describe, events_until, last_time, no_timeout, order, outline, point, repertoire,
-  stage, walk,
-}
-
-// An order of two walks has just been joined, an hour before it begins.
-fn joined() -> Kernel {
-  var kernel = Kernel.with_orders(repertoire(), [order(3_600_000, [(walk, 2)])], 1_000_000)
-  kernel.sync(0, 0)
-  kernel.join(0, 0)
-  kernel
+  bow, dance, describe, events_until, joined, last_time, no_timeout, order, outline, point, stage,
+  walk,
 }
 
 // Retimes once after each reading, and returns the answers.
@@ -140,9 +132,7 @@ test "a join's first point may fall after the clock's last time, where it isn't 
 // At exactly half a cycle, a table stretches. README.md lists this among the limits.
 test "a wild reading that isn't undone before the first point can still cost a whole cycle" {
   (show, slip) = each((0, -1000), (9_000_000, 0))
-  var kernel = Kernel.with_orders(repertoire(), [order(3_600_000, [(walk, 20)])], 1_000_000)
-  kernel.sync(0, 0)
-  kernel.join(0, 0)
+  var kernel = joined(walks: 20)
   expect retime_after(edit kernel, [(3_599_000, show)])[0].abs() == 500
   _ = events_until(edit kernel, 3_600_500)
   kernel.sync(3_600_600, 3_600_600)

@@ -2,7 +2,7 @@
 
 import showtime { Kernel, Point, Table }
 import ./helpers {
-  describe, events_until, last_time, marching, no_timeout, order, point, repertoire, walk,
+  describe, events_until, last_time, no_timeout, order, point, repertoire, stage, walk, walking,
 }
 
 // Takes a reading that has the show `lead` ahead of the controller, and retimes the table.
@@ -13,7 +13,7 @@ fn retime_by(edit kernel: Kernel, id: Int, now: Int, lead: Int) -> Int {
 
 test "a gap is retimed as far as its limit, however often it's asked" {
   (lead, moved) = each((-100, 20), (100, -20))
-  var kernel = marching(no_timeout)
+  var kernel = walking(no_timeout)
   _ = kernel.poll(0)
   expect retime_by(edit kernel, 0, 100, lead) == moved
   expect retime_by(edit kernel, 0, 101, lead) == 0
@@ -21,7 +21,7 @@ test "a gap is retimed as far as its limit, however often it's asked" {
 }
 
 test "a gap's correction counts against its limit" {
-  var kernel = marching(no_timeout)
+  var kernel = walking(no_timeout)
   kernel.sync(0, 15)
   expect kernel.poll(0)?.correction == -15
   expect retime_by(edit kernel, 0, 100, 100) == -5
@@ -30,7 +30,7 @@ test "a gap's correction counts against its limit" {
 
 test "the wait after a start has limits too" {
   (lead, moved) = each((-500, 20), (499, -20))
-  var kernel = marching(no_timeout, from: 1000)
+  var kernel = walking(no_timeout, at: 1000)
   expect retime_by(edit kernel, 0, 0, lead) == moved
 }
 
@@ -91,8 +91,7 @@ test "a point with no tasks gives a long wait after a switch its own limits" {
   (points, moved, alarm) =
     each<(List<Point>, Int, Int)>(([stroke], -20, 599_980), ([silent, stroke], -300, 599_700))
   tables = [repertoire()[walk], Table.new(600_000, points, tolerance: 5)]
-  var kernel = Kernel.with_orders(tables, [order(0, [(0, 1), (1, 1)])], 1_000_000)
-  kernel.sync(0, 0)
+  var kernel = stage([order(0, [(0, 1), (1, 1)])], tables)
   kernel.start_order(0, 0)
   _ = events_until(edit kernel, 1000)
   kernel.sync(599_000, 599_300)

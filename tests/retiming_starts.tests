@@ -1,17 +1,11 @@
 // The wait after a table or an order is started has the limits of that table's last point.
 
-import showtime { Kernel, Table }
+import showtime { Table }
 import ./helpers { bow, describe, events_until, order, point, point_times, stage, walk }
-
-fn with_reading(table: Table) -> Kernel {
-  var kernel = Kernel.with_orders([table], [order(2000, [(0, 2)])], 1_000_000)
-  kernel.sync(0, 0)
-  kernel
-}
 
 test "a gong that's started ahead of time is only brought forward as far as its limit" {
   limit = each(0, 1000)
-  var kernel = with_reading(Table.new(600_000, [point(0, limit, limit)], tolerance: 5))
+  var kernel = stage(tables: [Table.new(600_000, [point(0, limit, limit)], tolerance: 5)])
   kernel.start(0, 290_000)
   for moved in [-limit, 0] { expect kernel.retime(0, 0) == moved }
   expect kernel.alarm(0) == 290_000 - limit
@@ -22,7 +16,8 @@ type Starting = alone | in_order | after_join
 
 test "a start's retimings count together, and go toward the nearer alignment even in an order" {
   starting = each(Starting.all)
-  var kernel = with_reading(Table.new(1000, [point(100, 1, 1), point(500, 30, 10)], tolerance: 5))
+  table = Table.new(1000, [point(100, 1, 1), point(500, 30, 10)], tolerance: 5)
+  var kernel = stage([order(2000, [(0, 2)])], [table])
   if starting is :after_join {
     kernel.join(0, 0)
     kernel.stop(0)
@@ -41,7 +36,7 @@ test "a start's retimings count together, and go toward the nearer alignment eve
 }
 
 test "a start's point can come before the time it was started for, and later gaps take the rest" {
-  var kernel = with_reading(Table.new(1000, [point(5, 20, 20)]))
+  var kernel = stage(tables: [Table.new(1000, [point(5, 20, 20)])])
   kernel.start(0, 1050)
   expect kernel.retime(0, 0) == -20
   expect point_times(edit kernel, 4000) == [1035, 2015, 3005]
@@ -62,13 +57,13 @@ test "a queued table follows from a retimed start" {
 }
 
 test "a start has all of its last point's limit, however near that is to the cycle's end" {
-  var kernel = with_reading(Table.new(1000, [point(100), point(each(101, 990, 999), 50)]))
+  var kernel = stage(tables: [Table.new(1000, [point(100), point(each(101, 990, 999), 50)])])
   kernel.start(0, 1200)
   expect kernel.retime(0, 0) == -50
 }
 
 test "a start whose limit reaches back before the clock's first time stops at now" {
-  var kernel = with_reading(Table.new(1000, [point(0, 900)]))
+  var kernel = stage(tables: [Table.new(1000, [point(0, 900)])])
   kernel.start(0, 100)
   kernel.sync(0, 300)
   expect kernel.retime(0, 0) == -100 and kernel.alarm(0) == 0

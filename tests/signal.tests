@@ -1,15 +1,11 @@
 import showtime { Kernel, Table }
-import ./helpers { events_until, point, point_times }
+import ./helpers { events_until, point, point_times, started }
 
 // Its table is in step within 2 ticks, and a reading is good for 200.
-fn started() -> Kernel {
-  var kernel = Kernel.new([Table.new(100, [point(0, 5, 5)], tolerance: 2)], 200)
-  kernel.start(0, 0)
-  kernel
-}
+fn beating() -> Kernel { started(Table.new(100, [point(0, 5, 5)], tolerance: 2), 200) }
 
 test "a table is in step within its tolerance, on either side" {
-  var kernel = started()
+  var kernel = beating()
   expect kernel.status(0, 0) == :running(:no_signal) and not kernel.is_in_step(0, 0)
   for error in -3..=3 {
     kernel.sync(0, 100 - error)
@@ -25,14 +21,14 @@ test "a table is in step within its tolerance, on either side" {
 }
 
 test "each event says how far off it was, and an error within the tolerance is still corrected" {
-  var kernel = started()
+  var kernel = beating()
   kernel.sync(0, 7)
   points = events_until(edit kernel, 200).filter(event => event.kind is :point(_))
   expect points.map(event => event.alignment) == [:out_of_step(-7), :in_step(-2), :in_step(0)]
 }
 
 test "a reading is good up to the timeout and no longer" {
-  var kernel = started()
+  var kernel = beating()
   kernel.sync(0, 0)
   _ = events_until(edit kernel, 200)
   expect kernel.is_in_step(0, 200)
@@ -40,7 +36,7 @@ test "a reading is good up to the timeout and no longer" {
 }
 
 test "the timeout is the same after another reading, or a dropped signal" {
-  var kernel = started()
+  var kernel = beating()
   kernel.sync(0, 0)
   if each(false, true) { kernel.drop_signal() }
   kernel.sync(1000, 1000)
@@ -49,14 +45,14 @@ test "the timeout is the same after another reading, or a dropped signal" {
 }
 
 test "an event is corrected if the reading was fresh when it was due, however late it's polled" {
-  var kernel = started()
+  var kernel = beating()
   kernel.sync(0, 70)
   expect kernel.poll(9000)?.correction == 5
   expect kernel.status(0, 9000) == :running(:no_signal)
 }
 
 test "a reading also applies to times before it was taken, up to the timeout before a call" {
-  var kernel = started()
+  var kernel = beating()
   kernel.sync(5000, 5003)
   expect kernel.status(0, 0) == :running(:no_signal)
   expect kernel.poll(4800)?.correction == -3
@@ -65,7 +61,7 @@ test "a reading also applies to times before it was taken, up to the timeout bef
 }
 
 test "an event from an outage is in step if it's polled after the signal has returned" {
-  var kernel = started()
+  var kernel = beating()
   kernel.sync(0, 0)
   _ = events_until(edit kernel, 300)
   has_returned = each(false, true)
@@ -76,7 +72,7 @@ test "an event from an outage is in step if it's polled after the signal has ret
 }
 
 test "an event isn't corrected if its reading was dropped, or replaced by an expired one" {
-  var kernel = started()
+  var kernel = beating()
   _ = events_until(edit kernel, 999)
   kernel.sync(999, 970)
   if each(false, true) { kernel.drop_signal() } else { kernel.sync(500, 470) }
@@ -85,7 +81,7 @@ test "an event isn't corrected if its reading was dropped, or replaced by an exp
 }
 
 test "without the signal a table keeps its written gaps, and corrects again when it returns" {
-  var kernel = started()
+  var kernel = beating()
   kernel.sync(0, 70)
   expect point_times(edit kernel, 450) == [0, 105, 210, 310, 410]
   expect kernel.status(0, 450) == :running(:no_signal)
@@ -94,7 +90,7 @@ test "without the signal a table keeps its written gaps, and corrects again when
 }
 
 test "a dropped signal stops corrections at once" {
-  var kernel = started()
+  var kernel = beating()
   kernel.sync(0, 70)
   expect point_times(edit kernel, 50) == [0]
   kernel.drop_signal()

@@ -1,10 +1,10 @@
 // What's reported of a table whose alarm is overdue.
 
 import showtime { Kernel, Table }
-import ./helpers { describe, events_until, marching, no_timeout, point }
+import ./helpers { describe, events_until, last_time, no_timeout, point, walking }
 
 test "a table that isn't polled falls behind the show" {
-  var kernel = marching(5000)
+  var kernel = walking(5000)
   kernel.sync(0, 0)
   _ = kernel.poll(0)
   times = [500, 505, 506, 1500, 5001]
@@ -20,7 +20,7 @@ test "a table that isn't polled falls behind the show" {
 }
 
 test "a stall changes no event, and the table is in step once it has caught up" {
-  var kernel = marching(5000)
+  var kernel = walking(5000)
   kernel.sync(0, 0)
   _ = kernel.poll(0)
   expect events_until(edit kernel, 1500).map(describe) == [
@@ -34,7 +34,7 @@ test "a stall changes no event, and the table is in step once it has caught up" 
 }
 
 test "being overdue doesn't put an early table in step, and a tie reports the alarm's own error" {
-  var kernel = marching(5000, from: 1000)
+  var kernel = walking(5000, at: 1000)
   kernel.sync(1000, 970)
   for now in [1000, 1030, 1060] { expect kernel.status(0, now) == :running(:out_of_step(30)) }
   expect kernel.status(0, 1061) == :running(:out_of_step(-31))
@@ -42,18 +42,16 @@ test "being overdue doesn't put an early table in step, and a tie reports the al
 }
 
 test "a table can be behind by the whole range of the clock" {
-  last = 4_000_000_000_000_000_000
-  var kernel = marching(200)
-  kernel.sync(last, last)
-  expect kernel.status(0, last) == :running(:out_of_step(-last))
+  var kernel = walking(200)
+  kernel.sync(last_time, last_time)
+  expect kernel.status(0, last_time) == :running(:out_of_step(-last_time))
 }
 
 test "the longest delay adds to the largest error" {
   cycle = 100_000_000_000_000_000
-  last = 4_000_000_000_000_000_000
   late = cycle / 2 - 1
   var kernel = Kernel.new([Table.new(cycle, [point(0)], tolerance: cycle)], no_timeout)
   kernel.start(0, 0)
   kernel.sync(0, late)
-  expect kernel.status(0, last) == :running(:out_of_step(-late - last))
+  expect kernel.status(0, last_time) == :running(:out_of_step(-late - last_time))
 }

@@ -1,11 +1,12 @@
 import showtime { Event, Kernel, Refusal, Table }
 import ./helpers { events_until, no_timeout, point, point_times }
 
-const walk = 0
-const bow = 1
-const wave = 2
+// These are the ids of `striding`'s tables, whose cycles are short and whose limits are uneven.
+const stride = 0
+const nod = 1
+const shrug = 2
 
-fn walking() -> Kernel {
+fn striding() -> Kernel {
   tables = [
     Table.new(100, [point(40), point(95, 10, 7)]),
     Table.new(50, [point(0, 2, 2)]),
@@ -13,105 +14,105 @@ fn walking() -> Kernel {
   ]
 
   var kernel = Kernel.new(tables, no_timeout)
-  kernel.start(walk, 0)
+  kernel.start(stride, 0)
   kernel
 }
 
 test "a queued table starts exactly when the cycle ends, however late that's polled" {
-  var kernel = walking()
+  var kernel = striding()
   _ = events_until(edit kernel, each(0, 40, 99))
-  kernel.queue(bow, after: walk)
-  expect kernel.status(bow, 99) == :queued and kernel.alarm(bow) is none
+  kernel.queue(nod, after: stride)
+  expect kernel.status(nod, 99) == :queued and kernel.alarm(nod) is none
   _ = events_until(edit kernel, 99)
   expect events_until(edit kernel, 160).map(event => "{event.at} {event.table} {event.kind}")
     == ["100 0 switch(1)", "100 1 point(0)", "150 1 cycle_end", "150 1 point(0)"]
 
-  expect kernel.status(walk, 160) == :stopped and kernel.alarm(walk) is none
+  expect kernel.status(stride, 160) == :stopped and kernel.alarm(stride) is none
 }
 
 test "a table that's queued after the cycle's end was reported waits for the next" {
-  var kernel = walking()
+  var kernel = striding()
   _ = events_until(edit kernel, 100)
-  kernel.queue(bow, after: walk)
+  kernel.queue(nod, after: stride)
   expect point_times(edit kernel, 220) == [140, 195, 200]
 }
 
 test "a table that's queued while a cycle's end is overdue takes over at that end" {
-  var kernel = walking()
+  var kernel = striding()
   _ = events_until(edit kernel, 99)
 
   // The controller next wakes at 210, and queues before it polls.
-  kernel.queue(bow, after: walk)
+  kernel.queue(nod, after: stride)
   expect point_times(edit kernel, 210) == [100, 150, 200]
 }
 
 test "the switch follows a corrected cycle, and the new table's first point keeps its offset" {
   (show, end) = each((30, 96), (70, 107))
-  var kernel = walking()
+  var kernel = striding()
   kernel.sync(0, show)
-  kernel.queue(wave, after: walk)
+  kernel.queue(shrug, after: stride)
   expect events_until(edit kernel, end + 20).map(event => Int(event.at)) == [40, 95, end, end + 20]
 }
 
 test "a switch reports the error that's left, and no tasks or correction" {
-  var kernel = walking()
+  var kernel = striding()
   kernel.sync(0, 30)
-  kernel.queue(wave, after: walk)
+  kernel.queue(shrug, after: stride)
   _ = events_until(edit kernel, 95)
   event = kernel.poll(96) else panic("the cycle has ended")
   expect kernel.tasks(event).is_empty()
   expect event == Event {
-    table: walk,
+    table: stride,
     at: 96,
-    kind: :switch(wave),
+    kind: :switch(shrug),
     alignment: :out_of_step(-26),
     correction: 0,
   }
 }
 
 test "the new table corrects around its own cycle" {
-  var kernel = walking()
+  var kernel = striding()
   kernel.sync(0, 0)
-  kernel.queue(wave, after: walk)
+  kernel.queue(shrug, after: stride)
 
   // It begins at 100, which is 10 later than a multiple of its cycle.
   expect point_times(edit kernel, 170) == [40, 95, 120, 140, 170]
-  expect kernel.is_in_step(wave, 170)
+  expect kernel.is_in_step(shrug, 170)
 }
 
 test "queuing another table replaces the first, and queuing the same one changes nothing" {
-  var kernel = walking()
-  kernel.queue(bow, after: walk)
-  kernel.queue(wave, after: walk)
-  kernel.queue(wave, after: walk)
-  expect kernel.status(bow, 0) == :stopped
+  var kernel = striding()
+  kernel.queue(nod, after: stride)
+  kernel.queue(shrug, after: stride)
+  kernel.queue(shrug, after: stride)
+  expect kernel.status(nod, 0) == :stopped
   expect point_times(edit kernel, 130) == [40, 95, 120]
 }
 
 test "only a stopped table can be queued, and only after a running one" {
-  var kernel = walking()
-  expect kernel.queue(bow, after: wave) fails :not_running(wave)
-  expect kernel.queue(walk, after: walk) fails :not_stopped(walk)
-  kernel.queue(bow, after: walk)
-  expect kernel.queue(wave, after: bow) fails :not_running(bow)
-  expect kernel.start(bow, 0) fails :not_stopped(bow)
-  kernel.start(wave, 0)
-  expect kernel.queue(bow, after: wave) fails :not_stopped(bow)
-  expect kernel.queue(wave, after: walk) fails :not_stopped(wave)
-  expect kernel.status(bow, 0) == :queued
+  var kernel = striding()
+  expect kernel.queue(nod, after: shrug) fails :not_running(shrug)
+  expect kernel.queue(stride, after: stride) fails :not_stopped(stride)
+  kernel.queue(nod, after: stride)
+  expect kernel.queue(shrug, after: nod) fails :not_running(nod)
+  expect kernel.start(nod, 0) fails :not_stopped(nod)
+  kernel.start(shrug, 0)
+  expect kernel.queue(nod, after: shrug) fails :not_stopped(nod)
+  expect kernel.queue(shrug, after: stride) fails :not_stopped(shrug)
+  expect kernel.status(nod, 0) == :queued
   expect "{Refusal.not_running(2)}" == "table 2 isn't running"
 }
 
 test "stopping the queued table calls off the switch" {
-  var kernel = walking()
-  kernel.queue(bow, after: walk)
-  kernel.stop(bow)
+  var kernel = striding()
+  kernel.queue(nod, after: stride)
+  kernel.stop(nod)
   expect point_times(edit kernel, 150) == [40, 95, 140]
 }
 
 test "stopping the running table stops the queued one too" {
-  var kernel = walking()
-  kernel.queue(bow, after: walk)
-  kernel.stop(walk)
-  expect kernel.status(bow, 0) == :stopped and kernel.next_alarm() is none
+  var kernel = striding()
+  kernel.queue(nod, after: stride)
+  kernel.stop(stride)
+  expect kernel.status(nod, 0) == :stopped and kernel.next_alarm() is none
 }
