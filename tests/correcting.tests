@@ -1,3 +1,5 @@
+// How `poll` stretches and shortens the gaps between points.
+
 import showtime { Kernel, Point, Span, Table, Time }
 import ./helpers { events_until, last_time, no_timeout, point, point_times, started }
 

@@ -1,5 +1,7 @@
+// Starting, polling and stopping tables.
+
 import showtime { EventKind, Kernel, Point, Refusal, Table }
-import ./helpers { bow, dance, events_until, no_timeout, outline, point, point_times, stage, walk }
+import ./helpers { events_until, no_timeout, point, point_times }
 
 fn two_tables() -> Kernel {
   Kernel.new([Table.new(100, [point(10), point(40)]), Table.new(60, [point(0)])], no_timeout)
@@ -31,21 +33,6 @@ test "a late poll reports all that was missed, in order and with no drift" {
   ]
 
   expect kernel.alarm(0) == 140 and kernel.alarm(1) == 160
-}
-
-test "a switch comes before the new table's point, even if that table has the lowest id" {
-  var kernel = stage()
-  kernel.drop_signal()
-  kernel.start(dance, 0)
-  kernel.start(bow, 1700)
-  kernel.queue(walk, after: bow)
-  _ = events_until(edit kernel, 2399)
-  expect outline(events_until(edit kernel, 2400)) == [
-    "2400 {dance} cycle_end",
-    "2400 {dance} point(0)",
-    "2400 {bow} switch({walk})",
-    "2400 {walk} point(0)",
-  ]
 }
 
 test "a table that's always late and shortens its cycle to one tick still moves time on" {

@@ -1,5 +1,7 @@
+// Queuing a table to take over from another.
+
 import showtime { Event, Kernel, Refusal, Table }
-import ./helpers { events_until, no_timeout, point, point_times }
+import ./helpers { bow, dance, events_until, no_timeout, outline, point, point_times, stage, walk }
 
 // These are the ids of `striding`'s tables, whose cycles are short and whose limits are uneven.
 const stride = 0
@@ -68,6 +70,21 @@ test "a switch reports the error that's left, and no tasks or correction" {
     alignment: :out_of_step(-26),
     correction: 0,
   }
+}
+
+test "a switch comes before the new table's point, even if that table has the lowest id" {
+  var kernel = stage()
+  kernel.drop_signal()
+  kernel.start(dance, 0)
+  kernel.start(bow, 1700)
+  kernel.queue(walk, after: bow)
+  _ = events_until(edit kernel, 2399)
+  expect outline(events_until(edit kernel, 2400)) == [
+    "2400 {dance} cycle_end",
+    "2400 {dance} point(0)",
+    "2400 {bow} switch({walk})",
+    "2400 {walk} point(0)",
+  ]
 }
 
 test "the new table corrects around its own cycle" {
