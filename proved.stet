@@ -69,10 +69,10 @@ pub fn perform(edit kernel: Kernel, call: Call) -> Event? {
   // A running table is left alone by any call that doesn't stop it or report its event, except that
   // retiming it moves its alarm within its window.
   claim every id in 0..kernel.tables.size {
-    if before.next_stop(id) is not none and not stops(before, call, id) and result?.table != id {
+    if before.next_mark(id) is not none and not stops(before, call, id) and result?.table != id {
       kernel.aligns_with(id) == before.aligns_with(id)
         and if retimes(call, id) {
-          kernel.next_stop(id) == before.next_stop(id)
+          kernel.next_mark(id) == before.next_mark(id)
             and kernel.window(id) == before.window(id)
             and kernel.is_joining(id) == before.is_joining(id)
             and (kernel.alarm(id) == before.alarm(id) or is_in_window(kernel, id))
@@ -379,7 +379,7 @@ pub fn first_event(edit kernel: Kernel, start: Start, at: Time, calls: [Call]) -
 
   spec started = kernel
   for call in calls {
-    invariant kernel.next_stop(id) == 0 and kernel.window(id) == started.window(id)
+    invariant kernel.next_mark(id) == 0 and kernel.window(id) == started.window(id)
     invariant kernel.alarm(id) == started.alarm(id) or is_in_window(kernel, id)
 
     if stops(kernel, call, id) { return none }
@@ -537,7 +537,7 @@ spec fn is_in_window(kernel: Kernel, id: Size) -> Bool {
 spec fn is_step(before: Kernel, event: Event, now: Time, after: Kernel) -> Bool {
   id = event.table
   table = before.tables.get(id) else return false
-  stop = before.next_stop(id) else return false
+  mark = before.next_mark(id) else return false
   error = event.alignment.error() else 0
   if before.alarm(id) != event.at { return false }
   if (event.alignment.error() is not none) != before.has_signal(event.at, now) { return false }
@@ -548,8 +548,8 @@ spec fn is_step(before: Kernel, event: Event, now: Time, after: Kernel) -> Bool 
     :point(index) => {
       point = table.points.get(index) else return false
       distance = (table.points.get(index + 1)?.offset else table.cycle) - point.offset
-      stop == index
-        and after.next_stop(id) == index + 1
+      mark == index
+        and after.next_mark(id) == index + 1
         and event.correction
           == max(min(error, point.max_stretch), max(-point.max_shorten, 1 - distance))
         and after.alarm(id) == event.at + distance + event.correction
@@ -558,27 +558,27 @@ spec fn is_step(before: Kernel, event: Event, now: Time, after: Kernel) -> Bool 
     :cycle_end => {
       last = table.points[table.points.size - 1]
       spare = max(0, last.max_shorten - (table.cycle - last.offset - 1))
-      stop == table.points.size
+      mark == table.points.size
         and event.correction == max(min(error, 0), -spare)
         and after.begins_at(id, event.at + event.correction)
         and is_corrected
     }
-    :switch(next) => stop == table.points.size and after.begins_at(next, event.at)
-    :finish => stop == table.points.size
+    :switch(next) => mark == table.points.size and after.begins_at(next, event.at)
+    :finish => mark == table.points.size
   }
 }
 
-// The table has made all of the gap's correction that fits before its next stop.
+// The table has made all of the gap's correction that fits before its next mark.
 spec fn is_on_course(kernel: Kernel, first: Event, from: Size, now: Time) -> Bool {
   if first.table >= kernel.tables.size { return false }
   table = kernel.tables[first.table]
   point = table.points.get(from) else return false
   due = kernel.alarm(first.table) else return false
-  stop = kernel.next_stop(first.table) else return false
-  position = if stop == 0 {
+  mark = kernel.next_mark(first.table) else return false
+  position = if mark == 0 {
     table.cycle + table.points[0].offset
   } else {
-    table.points.get(stop)?.offset else table.cycle
+    table.points.get(mark)?.offset else table.cycle
   }
 
   written = position - point.offset
@@ -601,22 +601,22 @@ spec fn is_in_gap(kernel: Kernel, id: Size, first: Event, from: Size) -> Bool {
   earliest <= due <= latest
     and not kernel.is_joining(id)
     and window.latest == min(latest, max_time)
-    and if kernel.next_stop(id) == 0 {
+    and if kernel.next_mark(id) == 0 {
       window.earliest >= earliest
     } else {
       window.earliest == earliest
     }
 }
 
-// The written distance from the event `first`, at point `from`, to table `id`'s next stop. It's
-// none if that stop isn't in the gap after the point.
+// The written distance from the event `first`, at point `from`, to table `id`'s next mark. It's
+// none if that mark isn't in the gap after the point.
 spec fn written_wait(kernel: Kernel, id: Size, first: Event, from: Size) -> Int? {
   if id >= kernel.tables.size or first.table >= kernel.tables.size { return none }
   table = kernel.tables[first.table]
   point = try table.points.get(from)
-  if from + 1 == table.points.size and kernel.next_stop(id) == 0 {
+  if from + 1 == table.points.size and kernel.next_mark(id) == 0 {
     table.cycle - point.offset + kernel.tables[id].points[0].offset
-  } else if id == first.table and kernel.next_stop(id) == from + 1 {
+  } else if id == first.table and kernel.next_mark(id) == from + 1 {
     (table.points.get(from + 1)?.offset else table.cycle) - point.offset
   } else {
     none

@@ -97,11 +97,11 @@ internal data Window { earliest: Due, latest: Time }
 // Only the clock's range limits the wait after a join.
 const any_time = Window { earliest: 0, latest: ticks.max_time }
 
-// A running table is on its way to `stop`, and reaches it at `due`. It's joining from a join of its
+// A running table is on its way to `mark`, and reaches it at `due`. It's joining from a join of its
 // order until its first point.
-type Run { stop: Size, due: Due, window: Window, sequel: Sequel, is_joining: Bool = false }
+type Run { mark: Size, due: Due, window: Window, sequel: Sequel, is_joining: Bool = false }
   claim @window.earliest <= @due and min(@due, ticks.max_time) <= @window.latest
-  claim if @is_joining { @stop == 0 and @sequel is :order(_) }
+  claim if @is_joining { @mark == 0 and @sequel is :order(_) }
 
 // When its cycle ends, a running table repeats, hands over to its successor, or follows its order.
 type Sequel = repeat | successor(TableId) | order(OrderId)
@@ -120,31 +120,31 @@ fn Run.starting(table: Table, at: Time, sequel: Sequel) -> Run {
     latest: min(due + last.max_stretch, ticks.max_time),
   }
 
-  Run { stop: 0, due, window, sequel }
+  Run { mark: 0, due, window, sequel }
 }
 
 // The run of a joined order, whose cycle begins at this time.
 fn Run.joining(table: Table, at: Time, order: OrderId) -> Run {
   due = at + table.points[0].offset
-  Run { stop: 0, due, window: any_time, sequel: :order(order), is_joining: true }
+  Run { mark: 0, due, window: any_time, sequel: :order(order), is_joining: true }
 }
 
 // The run of `next`, which takes over as this one's cycle ends. The gap across the switch keeps to
 // the limits of `table`'s last point.
 fn Run.hand_over(self, table: Table, next: Table, sequel: Sequel) -> Run {
-  proved require @stop <= table.end_stop(), @due <= ticks.max_time
+  proved require @mark <= table.end_mark(), @due <= ticks.max_time
 
   wait = next.points[0].offset
-  Run { stop: 0, due: @due + wait, window: @next_window(table, wait), sequel }
+  Run { mark: 0, due: @due + wait, window: @next_window(table, wait), sequel }
 }
 
 // The window of the alarm after this one, if the written wait between them is `wait`.
 fn Run.next_window(self, table: Table, wait: Span) -> Window {
-  proved require @stop <= table.end_stop(), @due <= ticks.max_time
+  proved require @mark <= table.end_mark(), @due <= ticks.max_time
 
   // A point begins a gap. A cycle's end is partway through one, so its window carries on.
-  from = if @stop == table.end_stop() { @window } else { Window { earliest: @due, latest: @due } }
-  leg = table.leg(@stop)
+  from = if @mark == table.end_mark() { @window } else { Window { earliest: @due, latest: @due } }
+  leg = table.leg(@mark)
   Window {
     earliest: max(from.earliest + wait - leg.max_shorten, @due),
     latest: min(from.latest + wait + leg.max_stretch, ticks.max_time),
@@ -162,10 +162,10 @@ fn State.order(self) -> OrderId? {
 
 // How the run compares at `at` with a show clock that's `lead` ahead of the controller's.
 fn Run.alignment(self, table: Table, origin: Time, lead: Lead?, at: Time) -> Alignment {
-  proved require @stop <= table.end_stop()
+  proved require @mark <= table.end_mark()
 
   show_time = @due + (lead else return :no_signal)
-  as_due = table.error_at(origin, @stop, show_time)
+  as_due = table.error_at(origin, @mark, show_time)
 
   // A delay isn't taken around the cycle, since every point that was missed has still to be played.
   as_delayed = as_due - max(0, at - @due)
@@ -208,13 +208,13 @@ pub type Kernel {
   claim @states.size == @tables.size and @tables.size <= @alarms.capacity()
   claim every order in @orders { order.is_playable(@tables) }
 
-  // A running table has one alarm, for its next stop, and no other table has any.
+  // A running table has one alarm, for its next mark, and no other table has any.
   claim every id in 0..@alarms.capacity() {
     @alarms.time_of(id) == if @states.get(id) is some(:running(run)) { run.due } else { unset }
   }
 
   claim every id, state in @states {
-    if state is :running(run) { run.stop <= @tables[id].points.size }
+    if state is :running(run) { run.mark <= @tables[id].points.size }
   }
 
   // A running table and the one that's queued after it name each other.
@@ -255,7 +255,7 @@ pub fn Kernel.new(take tables: List<Table>, signal_timeout: Int) -> Kernel {
   claim result.signal == Signal { timeout: signal_timeout, latest: none }
   claim result.orders.is_empty()
 
-  Kernel.stopped(tables, [], signal_timeout)
+  Kernel.assemble(tables, [], signal_timeout)
 }
 
 // Like `new`, for a kernel that can also play these orders. It's refused if any of them is.
@@ -283,10 +283,10 @@ pub fn Kernel.with_orders(
     if order.fault(tables) is some(fault) { fail InvalidOrder { order: id, fault } }
   }
 
-  Kernel.stopped(tables, orders, signal_timeout)
+  Kernel.assemble(tables, orders, signal_timeout)
 }
 
-fn Kernel.stopped(
+fn Kernel.assemble(
   take tables: List<Table>,
   take orders: List<Order>,
   signal_timeout: Int,
@@ -319,7 +319,7 @@ pub fn Kernel.start(edit self, id: TableId, at: Time) fails Refusal {
 
 fn Kernel.begin(edit self, id: TableId, run: Run) {
   proved require id < @tables.size and @states[id] is :stopped
-  proved require run.stop == 0 and run.sequel is :repeat
+  proved require run.mark == 0 and run.sequel is :repeat
 
   @states[id] = :running(run)
   @alarms.set(id, run.due)
@@ -402,7 +402,7 @@ fn Kernel.check_stopped(self, order: OrderId) fails Refusal {
 fn Kernel.begin_order(edit self, order: OrderId, cursor: Cursor, run: Run) {
   proved require order < @orders.size and @orders[order].has(@tables, cursor)
   proved require every scene in @orders[order].scenes { @states[scene.table] is :stopped }
-  proved require run.stop == 0 and run.sequel == :order(order)
+  proved require run.mark == 0 and run.sequel == :order(order)
 
   set_states(edit @states, @orders[order], :waiting(order))
   id = @orders[order].scenes[cursor.scene].table
@@ -438,7 +438,7 @@ fn Kernel.end_scene(edit self, order: OrderId, cursor: Cursor) -> EventKind {
 fn Kernel.stop_order(edit self, order: OrderId) {
   proved require @cursor(order) is not none
 
-  @alarms.clear(@orders[order].scenes[@playing(order).scene].table)
+  @alarms.clear(@orders[order].scenes[@current_cursor(order).scene].table)
   set_states(edit @states, @orders[order], :stopped)
   @cursors[order] = none
 }
@@ -455,7 +455,7 @@ fn set_states(edit states: List<State>, order: Order, state: State) {
   for scene in order.scenes { states[scene.table] = state }
 }
 
-fn Kernel.playing(self, order: OrderId) -> Cursor {
+fn Kernel.current_cursor(self, order: OrderId) -> Cursor {
   proved require @cursor(order) is not none
 
   @cursors[order] else panic("an order that holds a table is playing")
@@ -466,7 +466,11 @@ fn Kernel.playing(self, order: OrderId) -> Cursor {
 fn Kernel.origin(self, id: TableId) -> Time {
   proved require id < @tables.size
 
-  if @states[id].order() is some(order) { @playing(order).origin } else { @tables[id].origin }
+  if @states[id].order() is some(order) {
+    @current_cursor(order).origin
+  } else {
+    @tables[id].origin
+  }
 }
 
 // How early a playing order's pending alarm is against its plan, if the show's clock is `lead`
@@ -474,10 +478,10 @@ fn Kernel.origin(self, id: TableId) -> Time {
 fn Kernel.slip_by(self, order: OrderId, lead: Lead) -> Int {
   proved require @cursor(order) is not none
 
-  cursor = @playing(order)
+  cursor = @current_cursor(order)
   id = @orders[order].scenes[cursor.scene].table
   :running(run) = @states[id] else panic("the current scene's table is running")
-  @orders[order].cycle_begins(@tables, cursor) + @tables[id].position(run.stop) - (run.due + lead)
+  @orders[order].cycle_begins(@tables, cursor) + @tables[id].position(run.mark) - (run.due + lead)
 }
 
 // The first time from `now` on at which a table could start and be aligned already, or none if
@@ -656,7 +660,7 @@ pub fn Kernel.retime(edit self, id: TableId, now: Time) -> Int {
     half = @tables[id].cycle / 2
     @slip_by(order, lead).clamp(-half, half)
   } else {
-    @tables[id].error_at(@origin(id), run.stop, run.due + lead)
+    @tables[id].error_at(@origin(id), run.mark, run.due + lead)
   }
 
   due = (run.due + error).clamp(max(now, run.window.earliest), run.window.latest)
@@ -769,16 +773,16 @@ pub fn Kernel.poll(edit self, now: Time) -> Event? {
   // The table takes one step. Outside an order, it hands over just when its cycle ends with another
   // queued.
   claim if result is some(event) {
-    stop = before.next_stop(event.table)
-    is_end = stop == @tables[event.table].points.size
+    mark = before.next_mark(event.table)
+    is_end = mark == @tables[event.table].points.size
     successor = before.successor(event.table)
     is_in_order = before.order_of(event.table) is not none
     match event.kind {
       :point(index) => not is_end
-        and stop == index
-        and @next_stop(event.table) == index + 1
+        and mark == index
+        and @next_mark(event.table) == index + 1
         and @successor(event.table) == successor
-      :cycle_end => is_end and successor is none and @next_stop(event.table) == 0
+      :cycle_end => is_end and successor is none and @next_mark(event.table) == 0
       :switch(next) => is_end
         and @begins_at(next, event.at)
         and if is_in_order {
@@ -819,7 +823,7 @@ pub fn Kernel.poll(edit self, now: Time) -> Event? {
   }
 
   // A point takes up as much of the error as its limits allow, and leaves a tick before the next
-  // stop.
+  // mark.
   claim if result is some(event) and event.kind is :point(index) {
     table = @tables[event.table]
     point = table.points[index]
@@ -870,7 +874,7 @@ pub fn Kernel.poll(edit self, now: Time) -> Event? {
 
   origin = @origin(id)
   alignment = run.alignment(table, origin, @signal.lead(run.due, now), run.due)
-  is_end = run.stop == table.end_stop()
+  is_end = run.mark == table.end_mark()
   if is_end and run.sequel is :successor(next) {
     next_run = run.hand_over(table, @tables[next], :repeat)
     @stop(id)
@@ -879,7 +883,7 @@ pub fn Kernel.poll(edit self, now: Time) -> Event? {
   }
 
   if is_end and run.sequel is :order(order) {
-    cursor = @playing(order)
+    cursor = @current_cursor(order)
     if @orders[order].is_last_cycle(cursor) {
       kind = @end_scene(order, cursor)
       return Event { table: id, at: run.due, kind, alignment, correction: 0 }
@@ -888,20 +892,20 @@ pub fn Kernel.poll(edit self, now: Time) -> Event? {
     @cursors[order] = Cursor { ..cursor, cycle: cursor.cycle + 1 }
   }
 
-  leg = table.leg(run.stop)
+  leg = table.leg(run.mark)
   correction = if alignment.error() is some(error) { leg.correction(error) } else { 0 }
 
-  // What this wait doesn't correct is the error at the next stop.
+  // What this wait doesn't correct is the error at the next mark.
   proof if @signal.lead(run.due, now) is some(lead) {
-    tables.error_shrinks(table, origin, run.stop, run.due + lead, correction)
+    tables.error_shrinks(table, origin, run.mark, run.due + lead, correction)
   }
 
   // The next alarm is measured from this one and not from `now`, so that waking late adds no drift.
   due = run.due + leg.length + correction
-  kind: EventKind = if is_end { :cycle_end } else { :point(run.stop) }
+  kind: EventKind = if is_end { :cycle_end } else { :point(run.mark) }
   event = Event { table: id, at: run.due, kind, alignment, correction }
   window = run.next_window(table, leg.length)
-  @states[id] = :running(Run { stop: table.stop_after(run.stop), due, window, sequel: run.sequel })
+  @states[id] = :running(Run { mark: table.mark_after(run.mark), due, window, sequel: run.sequel })
   @alarms.set(id, due)
   event
 }
@@ -933,7 +937,7 @@ spec fn Kernel.run_of(self, id: Int) -> Run? {
 }
 
 // The index of the point that a table reaches next, or its number of points for the cycle's end.
-internal spec fn Kernel.next_stop(self, id: Int) -> Int? { @run_of(id)?.stop }
+internal spec fn Kernel.next_mark(self, id: Int) -> Int? { @run_of(id)?.mark }
 
 spec fn Kernel.successor(self, id: Int) -> Int? {
   if @run_of(id) is some(run) and run.sequel is :successor(next) { next } else { none }
@@ -949,7 +953,7 @@ internal spec fn Kernel.slip(self, order: Int) -> Int? {
   run = try @run_of(id)
   reading = try @signal.latest
   table = @tables[id]
-  position = table.points.get(run.stop)?.offset else table.cycle
+  position = table.points.get(run.mark)?.offset else table.cycle
   cursor.origin + cursor.cycle * table.cycle + position - (reading.show + run.due - reading.local)
 }
 
@@ -990,7 +994,7 @@ internal spec fn Kernel.moves_order_on(self, order: Int, before: Kernel, event: 
 
 // The table's next event is the first point of a cycle that begins at this time.
 internal spec fn Kernel.begins_at(self, id: Int, at: Int) -> Bool {
-  @run_of(id) is some(run) and run.stop == 0 and run.due == at + @tables[id].points[0].offset
+  @run_of(id) is some(run) and run.mark == 0 and run.due == at + @tables[id].points[0].offset
 }
 
 // Like `begins_at`, for a wait that can be retimed just as far as the last point's limits allow.
@@ -1053,9 +1057,9 @@ internal spec fn Kernel.leaves_window(self, before: Kernel, event: Event) -> Boo
     and window.latest == min(was.latest + wait, ticks.max_time)
 }
 
-// The table has the same next stop and alarm as it had before, and is retimed in the same way.
+// The table has the same next mark and alarm as it had before, and is retimed in the same way.
 internal spec fn Kernel.keeps_place(self, id: Int, before: Kernel) -> Bool {
-  @next_stop(id) == before.next_stop(id)
+  @next_mark(id) == before.next_mark(id)
     and @run_of(id)?.due == before.run_of(id)?.due
     and @window(id) == before.window(id)
     and @is_joining(id) == before.is_joining(id)
@@ -1069,7 +1073,7 @@ internal spec fn Kernel.backlog(self, now: Time) -> Int {
   @states.sum(state => match state {
     :stopped | :waiting(_) => 0
     :queued(_) => 2 * now + 1
-    :running(run) => max(0, 2 * (now - run.due) + if run.stop == 0 { 1 } else { 2 })
+    :running(run) => max(0, 2 * (now - run.due) + if run.mark == 0 { 1 } else { 2 })
   })
 }
 
@@ -1097,19 +1101,19 @@ internal spec fn Kernel.aligns_with(self, id: Int) -> Int {
   }
 }
 
-// This is the error at a running table's next stop, going by the latest reading.
+// This is the error at a running table's next mark, going by the latest reading.
 internal spec fn Kernel.is_off_by(self, id: Int, error: Int) -> Bool {
   run = @run_of(id) else return false
   reading = @signal.latest else return false
   @tables[id].is_nearest_error(
     @aligns_with(id),
-    run.stop,
+    run.mark,
     reading.show + run.due - reading.local,
     error,
   )
 }
 
-// This is the error at a running table's next stop, or that error less the ticks by which the stop
+// This is the error at a running table's next mark, or that error less the ticks by which the mark
 // is overdue at `at`, if that's farther from 0.
 spec fn Kernel.is_worst_error(self, id: Int, at: Int, error: Int) -> Bool {
   run = @run_of(id) else return false

@@ -1,7 +1,7 @@
 // A schedule table, checked once and then laid out as the legs that the kernel walks through.
 //
-// A table with n points has n + 1 stops: its points, and then the end of its cycle. A leg leads
-// from one stop to the next, so the gap after the last point is made of two legs.
+// A table with n points has n + 1 marks: its points, and then the end of its cycle. A leg leads
+// from one mark to the next, so the gap after the last point is made of two legs.
 
 import ./ticks { Estimate, Span, Time }
 
@@ -41,7 +41,7 @@ pub type Table {
 }
   claim is_playable(@cycle, @points)
   claim @legs.size == @points.size + 1
-  claim every stop, leg in @legs { leg == leg_after(@cycle, @points, stop) }
+  claim every mark, leg in @legs { leg == leg_after(@cycle, @points, mark) }
 
 // Makes a table that repeats every `cycle` ticks. Its points have to be in order of their offsets.
 // It's aligned when its cycles begin a whole number of cycles from `origin`, in show time, and in
@@ -69,41 +69,41 @@ pub fn Table.new(
     if point.max_shorten >= gap_after(cycle, points, index) { fail :gap_could_vanish(index) }
   }
 
-  legs = List.filled_by(points.size + 1, stop => leg_after(cycle, points, stop))
+  legs = List.filled_by(points.size + 1, mark => leg_after(cycle, points, mark))
   Table { cycle, points, tolerance, origin, legs }
 }
 
-// The stop that stands for the end of the cycle.
-internal fn Table.end_stop(self) -> Size { @points.size }
+// The mark that stands for the end of the cycle.
+internal fn Table.end_mark(self) -> Size { @points.size }
 
-internal fn Table.stop_after(self, stop: Size) -> Size {
-  proved require stop <= @end_stop()
+internal fn Table.mark_after(self, mark: Size) -> Size {
+  proved require mark <= @end_mark()
 
-  if stop == @end_stop() { 0 } else { stop + 1 }
+  if mark == @end_mark() { 0 } else { mark + 1 }
 }
 
-// The leg that begins at a stop.
-internal fn Table.leg(self, stop: Size) -> Leg {
-  proved require stop <= @end_stop()
+// The leg that begins at a mark.
+internal fn Table.leg(self, mark: Size) -> Leg {
+  proved require mark <= @end_mark()
 
-  @legs[stop]
+  @legs[mark]
 }
 
-// How far a stop is from the start of its cycle.
-internal fn Table.position(self, stop: Size) -> Span {
-  proved require stop <= @end_stop()
+// How far a mark is from the start of its cycle.
+internal fn Table.position(self, mark: Size) -> Span {
+  proved require mark <= @end_mark()
 
-  if stop == @end_stop() { @cycle } else { @points[stop].offset }
+  if mark == @end_mark() { @cycle } else { @points[mark].offset }
 }
 
-// How early it is to reach a stop at this show time, or a negative number if it's late. The answer
+// How early it is to reach a mark at this show time, or a negative number if it's late. The answer
 // is for the nearer alignment with `origin`, and at exactly half a cycle the table counts as early.
-internal fn Table.error_at(self, origin: Time, stop: Size, show_time: Estimate) -> Int {
-  proved require stop <= @end_stop()
+internal fn Table.error_at(self, origin: Time, mark: Size, show_time: Estimate) -> Int {
+  proved require mark <= @end_mark()
 
-  claim @is_nearest_error(origin, stop, show_time, result)
+  claim @is_nearest_error(origin, mark, show_time, result)
 
-  early = (origin + @position(stop) - show_time).floor_mod(@cycle)
+  early = (origin + @position(mark) - show_time).floor_mod(@cycle)
   if 2 * early > @cycle { early - @cycle } else { early }
 }
 
@@ -120,36 +120,36 @@ fn gap_after(cycle: Span, points: [Point], index: Size) -> Int {
 
 // The two legs of the last gap share its limits. The one before the end of the cycle takes all that
 // it can while staying a tick long, so a queued table never starts on top of the last point.
-fn leg_after(cycle: Span, points: [Point], stop: Size) -> Leg {
-  proved require is_playable(cycle, points), stop <= points.size
+fn leg_after(cycle: Span, points: [Point], mark: Size) -> Leg {
+  proved require is_playable(cycle, points), mark <= points.size
 
-  if stop + 1 < points.size {
-    point = points[stop]
-    length = gap_after(cycle, points, stop)
+  if mark + 1 < points.size {
+    point = points[mark]
+    length = gap_after(cycle, points, mark)
     return Leg { length, max_shorten: point.max_shorten, max_stretch: point.max_stretch }
   }
 
   last = points[points.size - 1]
   tail = cycle - last.offset
   tail_shorten = min(last.max_shorten, tail - 1)
-  if stop < points.size {
+  if mark < points.size {
     Leg { length: tail, max_shorten: tail_shorten, max_stretch: last.max_stretch }
   } else {
     Leg { length: points[0].offset, max_shorten: last.max_shorten - tail_shorten, max_stretch: 0 }
   }
 }
 
-// Reaching the stop `error` ticks later would align the table, and no smaller change would.
+// Reaching the mark `error` ticks later would align the table, and no smaller change would.
 internal spec fn Table.is_nearest_error(
   self,
   origin: Int,
-  stop: Int,
+  mark: Int,
   show_time: Int,
   error: Int,
 ) -> Bool {
   opaque
 
-  position = @points.get(stop)?.offset else @cycle
+  position = @points.get(mark)?.offset else @cycle
   -@cycle < 2 * error <= @cycle and (origin + position - show_time - error).floor_mod(@cycle) == 0
 }
 
@@ -176,37 +176,37 @@ spec fn is_at_fault(cycle: Int, points: [Point], reason: InvalidTable) -> Bool {
 proof fn nearest_error_is_unique(
   table: Table,
   origin: Int,
-  stop: Int,
+  mark: Int,
   show_time: Int,
   a: Int,
   b: Int,
 ) {
-  about table.is_nearest_error(origin, stop, show_time, a),
-    table.is_nearest_error(origin, stop, show_time, b)
+  about table.is_nearest_error(origin, mark, show_time, a),
+    table.is_nearest_error(origin, mark, show_time, b)
 
-  claim if table.is_nearest_error(origin, stop, show_time, a)
-      and table.is_nearest_error(origin, stop, show_time, b) {
+  claim if table.is_nearest_error(origin, mark, show_time, a)
+      and table.is_nearest_error(origin, mark, show_time, b) {
     a == b
   }
 }
 
-// What a leg doesn't correct is the error at the next stop, so the direction never flips midway.
+// What a leg doesn't correct is the error at the next mark, so the direction never flips midway.
 internal proof fn error_shrinks(
   table: Table,
   origin: Time,
-  stop: Size,
+  mark: Size,
   show_time: Estimate,
   correction: Int,
 ) {
-  require stop <= table.end_stop()
+  require mark <= table.end_mark()
 
-  spec error = table.error_at(origin, stop, show_time)
-  spec arrival = show_time + table.leg(stop).length + correction
+  spec error = table.error_at(origin, mark, show_time)
+  spec arrival = show_time + table.leg(mark).length + correction
 
   require min(0, error) <= correction <= max(0, error)
 
   claim every remaining: Int {
-    if table.is_nearest_error(origin, table.stop_after(stop), arrival, remaining) {
+    if table.is_nearest_error(origin, table.mark_after(mark), arrival, remaining) {
       remaining == error - correction
     }
   }

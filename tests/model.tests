@@ -10,7 +10,7 @@ const table_count = 5
 const order_count = 3
 const signal_timeout = 40
 
-data Plan { cycle: Int, points: List<Point>, tolerance: Int, origin: Int }
+data WrittenTable { cycle: Int, points: List<Point>, tolerance: Int, origin: Int }
 
 // The gap that began when `point` was played at `began`, and how much it has been changed so far.
 // The wait after a start counts as the last point's gap, though that point wasn't played.
@@ -27,7 +27,7 @@ data Performance { cycles: List<Cycle>, current: Int }
 
 // `silent_for` is the age of the latest reading, which is negative if it's dated in the future.
 data Model {
-  plans: List<Plan>,
+  tables: List<WrittenTable>,
   playing: List<Playing?>,
   orders: List<Order>,
   performances: List<Performance?>,
@@ -50,11 +50,11 @@ fn Model.is_queued(self, id: Int) -> Bool {
 fn Model.is_stopped(self, id: Int) -> Bool { @playing[id] is none and not @is_queued(id) }
 
 fn Model.begin(edit self, id: Int, delay: Int, gap: Gap?) {
-  @playing[id] = Playing { next: 0, wait: delay + @plans[id].points[0].offset, gap }
+  @playing[id] = Playing { next: 0, wait: delay + @tables[id].points[0].offset, gap }
 }
 
 fn Model.start(edit self, id: Int, delay: Int) {
-  last = @plans[id].points.last() else panic("a table has points")
+  last = @tables[id].points.last() else panic("a table has points")
   @begin(id, delay, Gap { point: last, began: none })
 }
 
@@ -83,11 +83,11 @@ fn written_cycles(order: Order) -> List<Cycle> {
 
 // The show time at which the cycle that comes after these is planned to begin.
 fn Model.planned_after(self, order: Int, cycles: [Cycle]) -> Int {
-  @orders[order].begins + cycles.sum(cycle => @plans[cycle.table].cycle)
+  @orders[order].begins + cycles.sum(cycle => @tables[cycle.table].cycle)
 }
 
 fn Model.origin(self, id: Int) -> Int {
-  order = @order_of(id) else return @plans[id].origin
+  order = @order_of(id) else return @tables[id].origin
   performance = @performances[order] else panic("it's playing")
   scene = performance.cycles[performance.current].scene
   @planned_after(order, performance.cycles.filter(cycle => cycle.scene < scene))
@@ -130,9 +130,9 @@ fn Model.cue(edit self, order: Int) {
 fn Model.place(self, order: Int) -> Place? {
   performance = try @performances[order]
   cycle = performance.cycles[performance.current]
-  plan = @plans[cycle.table]
+  table = @tables[cycle.table]
   playing = @playing[cycle.table] else panic("its table is running")
-  position = plan.points.get(playing.next)?.offset else plan.cycle
+  position = table.points.get(playing.next)?.offset else table.cycle
   planned = @planned_after(order, performance.cycles[..performance.current]) + position
   slip = @known_show().map(show => planned - (show + playing.wait))
   Place { scene: cycle.scene, cycle: cycle.number, slip }
@@ -154,7 +154,7 @@ fn Model.known_show(self, overdue: Int = 0, delay: Int = 0) -> Int? {
   if @silent_for + delay < -signal_timeout { none } else { @show }
 }
 
-fn Plan.nearest_error(self, origin: Int, playing: Playing, show: Int) -> Int {
+fn WrittenTable.nearest_error(self, origin: Int, playing: Playing, show: Int) -> Int {
   position = @points.get(playing.next)?.offset else @cycle
   for distance in 0..@cycle {
     for error in [distance, -distance] {
@@ -165,7 +165,7 @@ fn Plan.nearest_error(self, origin: Int, playing: Playing, show: Int) -> Int {
   panic("some alignment is within a cycle")
 }
 
-fn Plan.alignment(self, measured: Int?) -> Alignment {
+fn WrittenTable.alignment(self, measured: Int?) -> Alignment {
   error = measured else return :no_signal
   if -@tolerance <= error <= @tolerance { :in_step(error) } else { :out_of_step(error) }
 }
@@ -173,15 +173,15 @@ fn Plan.alignment(self, measured: Int?) -> Alignment {
 fn Model.status(self, id: Int) -> Status {
   playing = @playing[id] else return if @is_queued(id) { :queued } else { :stopped }
   show = @known_show() else return :running(:no_signal)
-  own = @plans[id].nearest_error(@origin(id), playing, show)
+  own = @tables[id].nearest_error(@origin(id), playing, show)
   errors = [own, own + min(playing.wait, 0)]
-  :running(@plans[id].alignment(errors.min_by(error => -error.abs())))
+  :running(@tables[id].alignment(errors.min_by(error => -error.abs())))
 }
 
 fn Model.aligned_start(self, id: Int) -> Int? {
   show = try @known_show()
   var wait = 0
-  while (show + wait - @plans[id].origin) % @plans[id].cycle != 0 { wait += 1 }
+  while (show + wait - @tables[id].origin) % @tables[id].cycle != 0 { wait += 1 }
   @now + wait
 }
 
@@ -190,11 +190,11 @@ fn Model.poll(edit self, delay: Int = 0) -> Event? {
   playing = try @playing[id]
   if playing.wait > 0 { return none }
   at = @now + playing.wait
-  plan = @plans[id]
+  table = @tables[id]
   measured =
-    @known_show(-playing.wait, delay).map(show => plan.nearest_error(@origin(id), playing, show))
-  alignment = plan.alignment(measured)
-  is_end = playing.next == plan.points.size
+    @known_show(-playing.wait, delay).map(show => table.nearest_error(@origin(id), playing, show))
+  alignment = table.alignment(measured)
+  is_end = playing.next == table.points.size
   if is_end and playing.successor is some(next) {
     @playing[id] = none
     @begin(next, playing.wait, playing.gap)
@@ -216,15 +216,16 @@ fn Model.poll(edit self, delay: Int = 0) -> Event? {
     }
   }
 
-  point = plan.points[min(playing.next, plan.points.size - 1)]
+  point = table.points[min(playing.next, table.points.size - 1)]
   next = if is_end { 0 } else { playing.next + 1 }
-  written = (plan.points.get(next)?.offset else plan.cycle) - if is_end { 0 } else { point.offset }
+  written = (table.points.get(next)?.offset else table.cycle)
+    - if is_end { 0 } else { point.offset }
   error = measured else 0
 
   // After the cycle's end, a gap can only be shortened, by what could never have fitted before it.
   var correction = 0
   if is_end {
-    room_before = plan.cycle - point.offset - 1
+    room_before = table.cycle - point.offset - 1
     while correction > error and room_before - correction < point.max_shorten { correction -= 1 }
   } else {
     while correction < error and correction < point.max_stretch { correction += 1 }
@@ -268,7 +269,7 @@ fn Model.retime(edit self, id: Int) -> Int {
       is_allowed = -gap.point.max_shorten <= gap.change + step <= gap.point.max_stretch
       if not is_allowed or gap.began == @now + playing.wait + step { break }
       gap.change += step
-    } else if 2 * (moved + step).abs() > @plans[id].cycle {
+    } else if 2 * (moved + step).abs() > @tables[id].cycle {
       break
     }
 
@@ -280,7 +281,7 @@ fn Model.retime(edit self, id: Int) -> Int {
   moved
 }
 
-fn random_plan(edit rng: Rng) -> Plan {
+fn random_table(edit rng: Rng) -> WrittenTable {
   cycle = 1 + rng.below(24)
   surely = rng.below(cycle)
   offsets =
@@ -291,7 +292,7 @@ fn random_plan(edit rng: Rng) -> Plan {
     points.push(Point { offset, tasks: [], max_shorten: rng.below(gap), max_stretch: rng.below(6) })
   }
 
-  Plan { cycle, points, tolerance: rng.below(3), origin: rng.below(100) }
+  WrittenTable { cycle, points, tolerance: rng.below(3), origin: rng.below(100) }
 }
 
 fn random_order(edit rng: Rng) -> Order {
@@ -423,8 +424,8 @@ test "the kernel agrees with the model" (seed: Int) {
   has_orders = each(false, true)
   retimes = each(false, true)
   var rng = random.new(seed)
-  plans = List.filled_by(table_count, _ => random_plan(edit rng))
-  tables = plans.map(plan => Table.new(plan.cycle, plan.points, plan.tolerance, plan.origin))
+  written = List.filled_by(table_count, _ => random_table(edit rng))
+  tables = written.map(table => Table.new(table.cycle, table.points, table.tolerance, table.origin))
   orders = List.filled_by(if has_orders { order_count } else { 0 }, _ => random_order(edit rng))
   var kernel = if has_orders {
     Kernel.with_orders(tables, orders, signal_timeout)
@@ -433,8 +434,8 @@ test "the kernel agrees with the model" (seed: Int) {
   }
 
   var model = Model {
-    plans,
-    playing: plans.map(_ => none),
+    tables: written,
+    playing: written.map(_ => none),
     orders,
     performances: orders.map(_ => none),
   }

@@ -39,7 +39,7 @@ test "a table that's always late and shortens its cycle to one tick still moves 
   var kernel = Kernel.new([Table.new(3, [point(1, 2)])], no_timeout)
   kernel.start(0, 0)
   for now in 1..20 {
-    // The show jumps before every poll, so that the next stop is always a tick late.
+    // The show jumps before every poll, so that the next event is always a tick late.
     var kinds = List<EventKind>()
     loop {
       kernel.sync(now, if kinds.is_empty() and now > 1 { 1 } else { 2 })
