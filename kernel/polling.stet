@@ -1,0 +1,205 @@
+// Reporting the events that are due, and moving their tables on.
+
+part of showtime
+
+// Returns the earliest event that's due by `now`, and moves its table on. Events that are due
+// together come in the order of their tables.
+pub fn Kernel.poll(edit self, now: Time) -> Event? {
+  claim never panics
+  claim terminates
+  claim never allocates
+  claim never frees
+
+  spec before = old self
+
+  // It reports the earliest alarm if that's due, and otherwise does nothing.
+  claim (result is not none) == (before.next_alarm() is some(due) and due <= now)
+  claim if result is some(event) {
+    event.table < @tables.size
+      and before.alarm(event.table) == event.at
+      and before.next_alarm() == event.at
+  } else {
+    identical(self, before)
+  }
+
+  // No table with a lower number had an event due at the same time.
+  claim if result is some(event) {
+    every id in 0..event.table { before.alarm(id) != event.at }
+  }
+
+  // The table takes one step. Outside an order, it hands over just when its cycle ends with another
+  // queued.
+  claim if result is some(event) {
+    mark = before.next_mark(event.table)
+    is_end = mark == @tables[event.table].points.size
+    successor = before.successor(event.table)
+    is_in_order = before.order_of(event.table) is not none
+    match event.kind {
+      :point(index) => not is_end
+        and mark == index
+        and @next_mark(event.table) == index + 1
+        and @successor(event.table) == successor
+      :cycle_end => is_end and successor is none and @next_mark(event.table) == 0
+      :switch(next) => is_end
+        and @begins_at(next, event.at)
+        and if is_in_order {
+          next == event.table or @states[event.table] is :waiting(_)
+        } else {
+          successor == next and @states[event.table] is :stopped
+        }
+      :finish => is_end and is_in_order
+    }
+  }
+
+  claim if result is some(event) {
+    every id in 0..@tables.size {
+      if event.kind is :finish and before.order_of(id) == before.order_of(event.table) {
+        @states[id] is :stopped
+      } else {
+        id == event.table or event.kind == :switch(id) or @states[id] == before.states[id]
+      }
+    }
+  }
+
+  // Its order moves on with it, and no other does.
+  claim if result is some(event) {
+    every order in 0..@orders.size {
+      if before.order_of(event.table) == order {
+        @moves_order_on(order, before, event)
+      } else {
+        @cursor(order) == before.cursor(order)
+      }
+    }
+  }
+
+  // A correction goes toward the nearer alignment and never past it. Without a signal it's 0.
+  claim if result is some(event) {
+    error = event.alignment.error() else 0
+    before.is_accurate(event.table, event.at, now, event.alignment)
+      and min(0, error) <= event.correction <= max(0, error)
+  }
+
+  // A point takes up as much of the error as its limits allow, and leaves a tick before the next
+  // mark.
+  claim if result is some(event) and event.kind is :point(index) {
+    table = @tables[event.table]
+    point = table.points[index]
+    distance = (table.points.get(index + 1)?.offset else table.cycle) - point.offset
+    error = event.alignment.error() else 0
+    event.correction == max(min(error, point.max_stretch), max(-point.max_shorten, 1 - distance))
+      and @alarm(event.table) == event.at + distance + event.correction
+  }
+
+  // The end of a cycle never stretches. It shortens by as much of the last gap's limit as didn't
+  // fit before the end.
+  claim if result is some(event) and event.kind is :cycle_end {
+    table = @tables[event.table]
+    last = table.points[table.points.size - 1]
+    spare = max(0, last.max_shorten - (table.cycle - last.offset - 1))
+    error = event.alignment.error() else 0
+    event.correction == max(min(error, 0), -spare)
+      and @begins_at(event.table, event.at + event.correction)
+  }
+
+  // The next alarm can be retimed within the limits of the gap that it's in.
+  claim if result is some(event) { @leaves_window(before, event) }
+
+  // A switch or a finish changes no wait, so it reports no correction.
+  claim if result is some(event) and event.kind is :switch(_) | :finish { event.correction == 0 }
+
+  // The error shrinks by just the correction that was reported, so none is made twice or lost.
+  claim if result is some(event)
+      and event.kind is :point(_) | :cycle_end
+      and event.alignment.error() is some(error) {
+    @is_off_by(event.table, error - event.correction)
+  }
+
+  // Time never runs backward, and a controller that keeps polling catches up.
+  claim if result is some(event) {
+    every id in 0..@tables.size {
+      if @alarm(id) is some(due) { due >= event.at }
+    }
+  }
+
+  claim if result is not none { @backlog(now) < before.backlog(now) }
+
+  alarm = try @alarms.earliest()
+  if alarm.at > now { return none }
+  id = alarm.table
+  :running(run) = @states[id] else panic("only a running table has an alarm")
+  table = @tables[id]
+
+  origin = @origin(id)
+  alignment = run.alignment(table, origin, @signal.lead(run.due, now), run.due)
+  is_end = run.mark == table.end_mark()
+  if is_end and run.sequel is :successor(next) {
+    next_run = run.hand_over(table, @tables[next], :repeat)
+    @stop(id)
+    @begin(next, next_run)
+    return Event { table: id, at: run.due, kind: :switch(next), alignment, correction: 0 }
+  }
+
+  if is_end and run.sequel is :order(order) {
+    cursor = @current_cursor(order)
+    if @orders[order].is_last_cycle(cursor) {
+      kind = @end_scene(order, cursor)
+      return Event { table: id, at: run.due, kind, alignment, correction: 0 }
+    }
+
+    @cursors[order] = Cursor { ..cursor, cycle: cursor.cycle + 1 }
+  }
+
+  leg = table.leg(run.mark)
+  correction = if alignment.error() is some(error) { leg.correction(error) } else { 0 }
+
+  // What this wait doesn't correct is the error at the next mark.
+  proof if @signal.lead(run.due, now) is some(lead) {
+    tables.error_shrinks(table, origin, run.mark, run.due + lead, correction)
+  }
+
+  // The next alarm is measured from this one and not from `now`, so that waking late adds no drift.
+  due = run.due + leg.length + correction
+  kind: EventKind = if is_end { :cycle_end } else { :point(run.mark) }
+  event = Event { table: id, at: run.due, kind, alignment, correction }
+  window = run.next_window(table, leg.length)
+  @states[id] = :running(Run { mark: table.mark_after(run.mark), due, window, sequel: run.sequel })
+  @alarms.set(id, due)
+  event
+}
+
+// The tasks that one of this kernel's events activates. The end of a cycle has none.
+pub fn Kernel.tasks(self, event: Event) -> [Task] {
+  require event.table < @tables.size
+  require if event.kind is :point(index) { index < @tables[event.table].points.size }
+
+  claim match event.kind {
+    :point(index) => result == @tables[event.table].points[index].tasks
+    :cycle_end | :switch(_) | :finish => result.is_empty()
+  }
+
+  if event.kind is :point(index) { @tables[event.table].points[index].tasks } else { [] }
+}
+
+// Ends the scene that the order is playing, and begins the next at the same time, if there is one.
+fn Kernel.end_scene(edit self, order: OrderId, cursor: Cursor) -> EventKind {
+  proved require @cursor(order) == cursor
+  proved require @run_of(@orders[order].scenes[cursor.scene].table) is some(run)
+    and run.due <= ticks.max_time
+
+  next = @orders[order].next_scene(@tables, cursor) else {
+    @stop_order(order)
+    return :finish
+  }
+
+  ended = @orders[order].scenes[cursor.scene].table
+  :running(ending) = @states[ended] else panic("the current scene's table is running")
+  @states[ended] = :waiting(order)
+  @alarms.clear(ended)
+
+  id = @orders[order].scenes[next.scene].table
+  run = ending.hand_over(@tables[ended], @tables[id], :order(order))
+  @cursors[order] = next
+  @states[id] = :running(run)
+  @alarms.set(id, run.due)
+  :switch(id)
+}

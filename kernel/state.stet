@@ -1,0 +1,256 @@
+// What a kernel holds, what's always true of that, and how one is made.
+
+part of showtime
+
+pub type Kernel {
+  pub readonly tables: List<Table>,
+  pub readonly orders: List<Order>,
+  states: List<State>,
+  cursors: List<Cursor?>,  // Each order has one while it's playing.
+  alarms: Alarms,
+  signal: Signal,
+}
+  claim every method {
+    identical(@tables, old @tables)
+      and identical(@orders, old @orders)
+      and @signal.timeout == old @signal.timeout
+  }
+  claim every method except [sync, drop_signal] { @signal == old @signal }
+
+  // No other call, even one that's added later, can move a running table or call off a switch.
+  claim every method except [poll, stop, retime, end_scene, stop_order] {
+    every id in 0..@tables.size { (old self).run_of(id) is none or @keeps_place(id, old self) }
+  }
+
+  claim every method except [poll, stop, queue] {
+    every id in 0..@tables.size { @successor(id) == (old self).successor(id) }
+  }
+
+  // Nor can any other call move a playing order.
+  claim every method except [poll, stop, cue, end_scene, stop_order] {
+    every order in 0..@orders.size {
+      (old self).cursor(order) is none or @cursor(order) == (old self).cursor(order)
+    }
+  }
+
+  claim @cursors.size == @orders.size
+  claim @states.size == @tables.size and @tables.size <= @alarms.capacity()
+  claim every order in @orders { order.is_playable(@tables) }
+
+  // A running table has one alarm, for its next mark, and no other table has any.
+  claim every id in 0..@alarms.capacity() {
+    @alarms.time_of(id) == if @states.get(id) is some(:running(run)) { run.due } else { unset }
+  }
+
+  claim every id, state in @states {
+    if state is :running(run) { run.mark <= @tables[id].points.size }
+  }
+
+  // A running table and the one that's queued after it name each other.
+  claim every id, state in @states {
+    if state is :running(run) and run.sequel is :successor(next) {
+      @states.get(next) is some(:queued(after)) and after == id
+    }
+  }
+
+  claim every id, state in @states {
+    if state is :queued(after) {
+      @states.get(after) is some(:running(run)) and run.sequel == :successor(id)
+    }
+  }
+
+  // A playing order holds all of its tables and no others, and just its current scene's is running.
+  claim every order, playing in @cursors {
+    if playing is some(cursor) {
+      @orders[order].has(@tables, cursor)
+        and every scene in @orders[order].scenes { @order_of(scene.table) == order }
+    }
+  }
+
+  claim every id, state in @states {
+    if state.order() is some(order) {
+      @cursor(order) is some(cursor)
+        and @orders[order].names(id)
+        and (state is :running(_)) == (@orders[order].scenes[cursor.scene].table == id)
+    }
+  }
+
+// Makes a kernel whose tables are all stopped. The signal counts as lost when its latest reading is
+// more than `signal_timeout` old, or is dated more than that after the time that a call is given.
+pub fn Kernel.new(take tables: List<Table>, signal_timeout: Int) -> Kernel {
+  require signal_timeout >= 0
+
+  claim identical(result.tables, old tables) and result.states.all(state => state is :stopped)
+  claim result.signal == Signal { timeout: signal_timeout, latest: none }
+  claim result.orders.is_empty()
+
+  Kernel.assemble(tables, [], signal_timeout)
+}
+
+// Like `new`, for a kernel that can also play these orders. It's refused if any of them is.
+pub fn Kernel.with_orders(
+  take tables: List<Table>,
+  take orders: List<Order>,
+  signal_timeout: Int,
+) -> Kernel fails InvalidOrder {
+  require signal_timeout >= 0
+
+  claim succeeds == every order in old orders { order.is_playable(old tables) }
+  claim if succeeds {
+    identical(result.tables, old tables)
+      and identical(result.orders, old orders)
+      and result.states.all(state => state is :stopped)
+      and result.signal == Signal { timeout: signal_timeout, latest: none }
+  }
+
+  // A refusal is true of the order and the scene that it names.
+  claim if fails InvalidOrder(reason) {
+    (old orders).get(reason.order) is some(order) and order.has_fault(old tables, reason.fault)
+  }
+
+  for id, order in orders {
+    if order.fault(tables) is some(fault) { fail InvalidOrder { order: id, fault } }
+  }
+
+  Kernel.assemble(tables, orders, signal_timeout)
+}
+
+fn Kernel.assemble(
+  take tables: List<Table>,
+  take orders: List<Order>,
+  signal_timeout: Int,
+) -> Kernel {
+  proved require every order in orders { order.is_playable(tables) }
+
+  count = tables.size
+  cursors: List<Cursor?> = List.filled(orders.size, none)
+  Kernel {
+    tables,
+    orders,
+    states: List.filled(count, State.stopped),
+    cursors,
+    alarms: Alarms.new(count),
+    signal: Signal { timeout: signal_timeout },
+  }
+}
+
+fn Kernel.current_cursor(self, order: OrderId) -> Cursor {
+  proved require @cursor(order) is not none
+
+  @cursors[order] else panic("an order that holds a table is playing")
+}
+
+// The show time that a running table aligns with. In an order, that's its scene's planned
+// beginning.
+fn Kernel.origin(self, id: TableId) -> Time {
+  proved require id < @tables.size
+
+  if @states[id].order() is some(order) {
+    @current_cursor(order).origin
+  } else {
+    @tables[id].origin
+  }
+}
+
+// How early a playing order's pending alarm is against its plan, if the show's clock is `lead`
+// ahead of the controller's.
+fn Kernel.slip_by(self, order: OrderId, lead: Lead) -> Int {
+  proved require @cursor(order) is not none
+
+  cursor = @current_cursor(order)
+  id = @orders[order].scenes[cursor.scene].table
+  :running(run) = @states[id] else panic("the current scene's table is running")
+  @orders[order].cycle_begins(@tables, cursor) + @tables[id].position(run.mark) - (run.due + lead)
+}
+
+// Whether both tables are in the same playing order. The laws in proved.stet ask this.
+internal fn Kernel.are_in_one_order(self, a: TableId, b: TableId) -> Bool {
+  require a < @tables.size, b < @tables.size
+
+  @states[a].order() is some(order) and @states[b].order() == order
+}
+
+// An alarm is set at most one stretched gap after a time that the clock can read.
+type Due = Int where 0 <= it <= ticks.max_time + 2 * ticks.max_span
+
+// The times that an alarm can be moved to without taking its gap beyond its limits.
+internal data Window { earliest: Due, latest: Time }
+
+// Only the clock's range limits the wait after a join.
+const any_time = Window { earliest: 0, latest: ticks.max_time }
+
+// A running table is on its way to `mark`, and reaches it at `due`. It's joining from a join of its
+// order until its first point.
+type Run { mark: Size, due: Due, window: Window, sequel: Sequel, is_joining: Bool = false }
+  claim @window.earliest <= @due and min(@due, ticks.max_time) <= @window.latest
+  claim if @is_joining { @mark == 0 and @sequel is :order(_) }
+
+// When its cycle ends, a running table repeats, hands over to its successor, or follows its order.
+type Sequel = repeat | successor(TableId) | order(OrderId)
+
+// A queued table names the one whose successor it is. An order's tables wait while another of them
+// is running.
+type State = stopped | queued(TableId) | waiting(OrderId) | running(Run)
+
+// The run of a started table, whose cycle begins at this time. Its wait has the limits of the last
+// point, whose gap leads to the first point in every later cycle.
+fn Run.starting(table: Table, at: Time, sequel: Sequel) -> Run {
+  due = at + table.points[0].offset
+  last = table.points[table.points.size - 1]
+  window = Window {
+    earliest: max(due - last.max_shorten, 0),
+    latest: min(due + last.max_stretch, ticks.max_time),
+  }
+
+  Run { mark: 0, due, window, sequel }
+}
+
+// The run of a joined order, whose cycle begins at this time.
+fn Run.joining(table: Table, at: Time, order: OrderId) -> Run {
+  due = at + table.points[0].offset
+  Run { mark: 0, due, window: any_time, sequel: :order(order), is_joining: true }
+}
+
+// The run of `next`, which takes over as this one's cycle ends. The gap across the switch keeps to
+// the limits of `table`'s last point.
+fn Run.hand_over(self, table: Table, next: Table, sequel: Sequel) -> Run {
+  proved require @mark <= table.end_mark(), @due <= ticks.max_time
+
+  wait = next.points[0].offset
+  Run { mark: 0, due: @due + wait, window: @next_window(table, wait), sequel }
+}
+
+// The window of the alarm after this one, if the written wait between them is `wait`.
+fn Run.next_window(self, table: Table, wait: Span) -> Window {
+  proved require @mark <= table.end_mark(), @due <= ticks.max_time
+
+  // A point begins a gap. A cycle's end is partway through one, so its window carries on.
+  from = if @mark == table.end_mark() { @window } else { Window { earliest: @due, latest: @due } }
+  leg = table.leg(@mark)
+  Window {
+    earliest: max(from.earliest + wait - leg.max_shorten, @due),
+    latest: min(from.latest + wait + leg.max_stretch, ticks.max_time),
+  }
+}
+
+// The playing order that a table in this state is in, if it's in one.
+fn State.order(self) -> OrderId? {
+  match self {
+    :stopped | :queued(_) => none
+    :waiting(order) => order
+    :running(run) => if run.sequel is :order(order) { order } else { none }
+  }
+}
+
+// How the run compares at `at` with a show clock that's `lead` ahead of the controller's.
+fn Run.alignment(self, table: Table, origin: Time, lead: Lead?, at: Time) -> Alignment {
+  proved require @mark <= table.end_mark()
+
+  show_time = @due + (lead else return :no_signal)
+  as_due = table.error_at(origin, @mark, show_time)
+
+  // A delay isn't taken around the cycle, since every point that was missed has still to be played.
+  as_delayed = as_due - max(0, at - @due)
+  error = if as_delayed.abs() > as_due.abs() { as_delayed } else { as_due }
+  if error.abs() <= table.tolerance { :in_step(error) } else { :out_of_step(error) }
+}
