@@ -5,6 +5,9 @@
 import ./tables { Table }
 import ./ticks { Estimate, Time, max_time }
 
+// An order's index in the list that its kernel was made from.
+pub type OrderId = Size
+
 // Plays the kernel's table with this id for a number of cycles.
 pub data Scene { table: Size, cycles: Int }
 

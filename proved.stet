@@ -2,7 +2,8 @@
 // its proofs, and the package's users can't import it.
 
 import ./orders { Cursor }
-import ./showtime { Event, Kernel, Order, OrderId, Point, Span, Table, TableId, Time, Window }
+import ./runs { Window }
+import ./showtime { Event, Kernel, Order, OrderId, Point, Span, Table, TableId, Time }
 import ./ticks { max_time }
 
 pub type Call =

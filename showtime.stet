@@ -14,6 +14,7 @@ must only panic explicitly
 
 import ./alarms { Alarms, unset }
 import ./orders { Cursor }
+import ./runs { Run, Window }
 import ./signal { Lead, Reading, Signal }
 import ./tables
 import ./ticks
@@ -25,18 +26,14 @@ pub type Time = ticks.Time
 pub type Span = ticks.Span
 pub type Task = tables.Task
 pub type Point = tables.Point
+pub type TableId = tables.TableId
 pub type Table = tables.Table
 pub type InvalidTable = tables.InvalidTable
 pub type Scene = orders.Scene
+pub type OrderId = orders.OrderId
 pub type Order = orders.Order
 pub type InvalidOrder = orders.InvalidOrder
 pub type OrderFault = orders.OrderFault
-
-// A table's index in the list that its kernel was made from.
-pub type TableId = Size
-
-// An order's index in the list that its kernel was made from.
-pub type OrderId = Size
 
 // A table has reached one of its points, or the end of its cycle. `at` is when that was due on the
 // controller's clock, however late it was polled. `correction` is how much was added to the wait

@@ -5,6 +5,9 @@
 
 import ./ticks { Estimate, Span, Time }
 
+// A table's index in the list that its kernel was made from.
+pub type TableId = Size
+
 // The user's number for a task.
 pub type Task = Int
 

@@ -38,7 +38,7 @@ pub fn Kernel.status(self, id: TableId, now: Time) -> Status {
   match @states[id] {
     :stopped => :stopped
     :queued(_) | :waiting(_) => :queued
-    :running(run) => :running(run.alignment(@tables[id], @origin(id), @signal.lead(now, now), now))
+    :running(run) => :running(@alignment(id, run, now, now))
   }
 }
 

@@ -27,7 +27,7 @@ pub fn Kernel.queue(edit self, next: TableId, after: TableId) fails Refusal {
   if run.sequel == :successor(next) { return }
   if @states[next] is not :stopped { fail :not_stopped(next) }
   if run.sequel is :successor(replaced) { @states[replaced] = :stopped }
-  @states[after] = :running(Run { ..run, sequel: :successor(next) })
+  @states[after] = :running(run.with_sequel(:successor(next)))
   @states[next] = :queued(after)
 }
 
@@ -79,7 +79,7 @@ pub fn Kernel.stop(edit self, id: TableId) {
 
   match @states[id] {
     :stopped => {}
-    :queued(after) => if edit @states[after] is :running(run) { run.sequel = :repeat }
+    :queued(after) => if edit @states[after] is :running(run) { run = run.with_sequel(:repeat) }
     :waiting(order) => return @stop_order(order)
     :running(run) => match run.sequel {
       :repeat => {}

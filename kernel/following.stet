@@ -41,8 +41,11 @@ pub fn Kernel.retime(edit self, id: TableId, now: Time) -> Int {
   }
 
   // The alarm moves by exactly the answer, and nothing else moves at all.
-  claim @run_of(id)
-    == if before.run_of(id) is some(run) { Run { ..run, due: run.due + result } } else { none }
+  claim if before.run_of(id) is some(run) {
+    @run_of(id) is some(moved) and moved.is_moved(run, result)
+  } else {
+    @run_of(id) is none
+  }
 
   claim every other in 0..@tables.size { other == id or @states[other] == before.states[other] }
   claim @cursors == before.cursors
@@ -75,8 +78,8 @@ pub fn Kernel.retime(edit self, id: TableId, now: Time) -> Int {
     @tables[id].error_at(@origin(id), run.mark, run.due + lead)
   }
 
-  due = (run.due + error).clamp(max(now, run.window.earliest), run.window.latest)
-  @states[id] = :running(Run { ..run, due })
-  @alarms.set(id, due)
-  due - run.due
+  moved = run.retimed(error, now)
+  @states[id] = :running(moved)
+  @alarms.set(id, moved.due)
+  moved.due - run.due
 }

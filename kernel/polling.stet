@@ -129,8 +129,8 @@ pub fn Kernel.poll(edit self, now: Time) -> Event? {
   :running(run) = @states[id] else panic("only a running table has an alarm")
   table = @tables[id]
 
-  origin = @origin(id)
-  alignment = run.alignment(table, origin, @signal.lead(run.due, now), run.due)
+  spec origin = @origin(id)
+  alignment = @alignment(id, run, run.due, now)
   is_end = run.mark == table.end_mark()
   if is_end and run.sequel is :successor(next) {
     next_run = run.hand_over(table, @tables[next], :repeat)
@@ -157,13 +157,11 @@ pub fn Kernel.poll(edit self, now: Time) -> Event? {
     tables.error_shrinks(table, origin, run.mark, run.due + lead, correction)
   }
 
-  // The next alarm is measured from this one and not from `now`, so that waking late adds no drift.
-  due = run.due + leg.length + correction
   kind: EventKind = if is_end { :cycle_end } else { :point(run.mark) }
   event = Event { table: id, at: run.due, kind, alignment, correction }
-  window = run.next_window(table, leg.length)
-  @states[id] = :running(Run { mark: table.mark_after(run.mark), due, window, sequel: run.sequel })
-  @alarms.set(id, due)
+  advanced = run.advanced(table, correction)
+  @states[id] = :running(advanced)
+  @alarms.set(id, advanced.due)
   event
 }
 

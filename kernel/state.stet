@@ -140,6 +140,15 @@ fn Kernel.current_cursor(self, order: OrderId) -> Cursor {
   @cursors[order] else panic("an order that holds a table is playing")
 }
 
+// How a running table compares with show time at `at`, for a call that's given `now`.
+fn Kernel.alignment(self, id: TableId, run: Run, at: Time, now: Time) -> Alignment {
+  proved require @run_of(id) == run
+
+  lead = @signal.lead(at, now) else return :no_signal
+  error = run.error(@tables[id], @origin(id), lead, at)
+  if error.abs() <= @tables[id].tolerance { :in_step(error) } else { :out_of_step(error) }
+}
+
 // The show time that a running table aligns with. In an order, that's its scene's planned
 // beginning.
 fn Kernel.origin(self, id: TableId) -> Time {
@@ -170,68 +179,9 @@ internal fn Kernel.are_in_one_order(self, a: TableId, b: TableId) -> Bool {
   @states[a].order() is some(order) and @states[b].order() == order
 }
 
-// An alarm is set at most one stretched gap after a time that the clock can read.
-type Due = Int where 0 <= it <= ticks.max_time + 2 * ticks.max_span
-
-// The times that an alarm can be moved to without taking its gap beyond its limits.
-internal data Window { earliest: Due, latest: Time }
-
-// Only the clock's range limits the wait after a join.
-const any_time = Window { earliest: 0, latest: ticks.max_time }
-
-// A running table is on its way to `mark`, and reaches it at `due`. It's joining from a join of its
-// order until its first point.
-type Run { mark: Size, due: Due, window: Window, sequel: Sequel, is_joining: Bool = false }
-  claim @window.earliest <= @due and min(@due, ticks.max_time) <= @window.latest
-  claim if @is_joining { @mark == 0 and @sequel is :order(_) }
-
-// When its cycle ends, a running table repeats, hands over to its successor, or follows its order.
-type Sequel = repeat | successor(TableId) | order(OrderId)
-
 // A queued table names the one whose successor it is. An order's tables wait while another of them
 // is running.
 type State = stopped | queued(TableId) | waiting(OrderId) | running(Run)
-
-// The run of a started table, whose cycle begins at this time. Its wait has the limits of the last
-// point, whose gap leads to the first point in every later cycle.
-fn Run.starting(table: Table, at: Time, sequel: Sequel) -> Run {
-  due = at + table.points[0].offset
-  last = table.points[table.points.size - 1]
-  window = Window {
-    earliest: max(due - last.max_shorten, 0),
-    latest: min(due + last.max_stretch, ticks.max_time),
-  }
-
-  Run { mark: 0, due, window, sequel }
-}
-
-// The run of a joined order, whose cycle begins at this time.
-fn Run.joining(table: Table, at: Time, order: OrderId) -> Run {
-  due = at + table.points[0].offset
-  Run { mark: 0, due, window: any_time, sequel: :order(order), is_joining: true }
-}
-
-// The run of `next`, which takes over as this one's cycle ends. The gap across the switch keeps to
-// the limits of `table`'s last point.
-fn Run.hand_over(self, table: Table, next: Table, sequel: Sequel) -> Run {
-  proved require @mark <= table.end_mark(), @due <= ticks.max_time
-
-  wait = next.points[0].offset
-  Run { mark: 0, due: @due + wait, window: @next_window(table, wait), sequel }
-}
-
-// The window of the alarm after this one, if the written wait between them is `wait`.
-fn Run.next_window(self, table: Table, wait: Span) -> Window {
-  proved require @mark <= table.end_mark(), @due <= ticks.max_time
-
-  // A point begins a gap. A cycle's end is partway through one, so its window carries on.
-  from = if @mark == table.end_mark() { @window } else { Window { earliest: @due, latest: @due } }
-  leg = table.leg(@mark)
-  Window {
-    earliest: max(from.earliest + wait - leg.max_shorten, @due),
-    latest: min(from.latest + wait + leg.max_stretch, ticks.max_time),
-  }
-}
 
 // The playing order that a table in this state is in, if it's in one.
 fn State.order(self) -> OrderId? {
@@ -240,17 +190,4 @@ fn State.order(self) -> OrderId? {
     :waiting(order) => order
     :running(run) => if run.sequel is :order(order) { order } else { none }
   }
-}
-
-// How the run compares at `at` with a show clock that's `lead` ahead of the controller's.
-fn Run.alignment(self, table: Table, origin: Time, lead: Lead?, at: Time) -> Alignment {
-  proved require @mark <= table.end_mark()
-
-  show_time = @due + (lead else return :no_signal)
-  as_due = table.error_at(origin, @mark, show_time)
-
-  // A delay isn't taken around the cycle, since every point that was missed has still to be played.
-  as_delayed = as_due - max(0, at - @due)
-  error = if as_delayed.abs() > as_due.abs() { as_delayed } else { as_due }
-  if error.abs() <= table.tolerance { :in_step(error) } else { :out_of_step(error) }
 }
