@@ -2,7 +2,6 @@
 // its proofs, and the package's users can't import it.
 
 import ./orders { Cursor }
-import ./runs { Window }
 import ./showtime { Event, Kernel, Order, OrderId, Point, Span, Table, TableId, Time }
 import ./ticks { max_time }
 
@@ -74,8 +73,7 @@ pub fn perform(edit kernel: Kernel, call: Call) -> Event? {
       kernel.aligns_with(id) == before.aligns_with(id)
         and if retimes(call, id) {
           kernel.next_mark(id) == before.next_mark(id)
-            and kernel.window(id) == before.window(id)
-            and kernel.is_joining(id) == before.is_joining(id)
+            and kernel.wait(id) == before.wait(id)
             and (kernel.alarm(id) == before.alarm(id) or is_in_window(kernel, id))
         } else {
           kernel.keeps_place(id, before)
@@ -328,7 +326,7 @@ pub fn retime_in_gap(
   for call in calls {
     invariant is_in_gap(kernel, id, first, from)
     invariant written_wait(kernel, id, first, from) is some(written)
-      and kernel.window(id) is some(window)
+      and kernel.wait(id) is some(:in_gap(window))
       and window.earliest <= max(
         later,
         first.at + max(1, written - kernel.tables[first.table].points[from].max_shorten),
@@ -380,7 +378,7 @@ pub fn first_event(edit kernel: Kernel, start: Start, at: Time, calls: [Call]) -
 
   spec started = kernel
   for call in calls {
-    invariant kernel.next_mark(id) == 0 and kernel.window(id) == started.window(id)
+    invariant kernel.next_mark(id) == 0 and kernel.wait(id) == started.wait(id)
     invariant kernel.alarm(id) == started.alarm(id) or is_in_window(kernel, id)
 
     if stops(kernel, call, id) { return none }
@@ -425,8 +423,7 @@ pub fn retime_after_join(
   id = kernel.orders[order].scenes[place.scene].table
   for call in calls {
     invariant kernel.cursor(order) is some(cursor) and cursor.scene == place.scene
-    invariant kernel.is_joining(id)
-      and kernel.window(id) == Window { earliest: 0, latest: max_time }
+    invariant kernel.wait(id) == :after_join(order)
 
     if stops(kernel, call, id) { return none }
     if perform(edit kernel, call)?.table == id { return none }
@@ -528,10 +525,14 @@ fn stops(kernel: Kernel, call: Call, id: TableId) -> Bool {
 
 fn retimes(call: Call, id: TableId) -> Bool { call is :retime(other, _) and other == id }
 
+// The table's alarm is at a time that its wait lets it be retimed to.
 spec fn is_in_window(kernel: Kernel, id: Size) -> Bool {
-  kernel.window(id) is some(window)
-    and kernel.alarm(id) is some(due)
-    and window.earliest <= due <= window.latest
+  due = kernel.alarm(id) else return false
+  if kernel.wait(id) is some(:in_gap(window)) {
+    window.earliest <= due <= window.latest
+  } else {
+    due <= max_time
+  }
 }
 
 // What the laws need of `poll`'s claims, about the table whose event it reported.
@@ -596,11 +597,10 @@ spec fn is_in_gap(kernel: Kernel, id: Size, first: Event, from: Size) -> Bool {
   written = written_wait(kernel, id, first, from) else return false
   point = kernel.tables[first.table].points[from]
   due = kernel.alarm(id) else return false
-  window = kernel.window(id) else return false
+  some(:in_gap(window)) = kernel.wait(id) else return false
   earliest = first.at + max(1, written - point.max_shorten)
   latest = first.at + written + point.max_stretch
   earliest <= due <= latest
-    and not kernel.is_joining(id)
     and window.latest == min(latest, max_time)
     and if kernel.next_mark(id) == 0 {
       window.earliest >= earliest

@@ -12,23 +12,24 @@ internal type Due = Int where 0 <= it <= max_time + 2 * max_span
 // The times that an alarm can be moved to without taking its gap beyond its limits.
 internal data Window { earliest: Due, latest: Time }
 
-// Only the clock's range limits the wait after a join.
-const any_time = Window { earliest: 0, latest: max_time }
+// The kind of wait that a table is in, which decides how it's retimed. The wait after a start
+// counts as a gap. A join's wait has no limits, and lasts until the first point.
+internal type Wait = in_gap(Window) | after_join(OrderId)
 
 // When its cycle ends, a running table repeats, hands over to its successor, or follows its order.
 internal type Sequel = repeat | successor(TableId) | order(OrderId)
 
-// A running table is on its way to `mark`, and reaches it at `due`. It's joining from a join of its
-// order until its first point.
+// A running table is on its way to `mark`, and reaches it at `due`.
 internal type Run {
   internal readonly mark: Size,
   internal readonly due: Due,
-  internal readonly window: Window,
+  internal readonly wait: Wait,
   internal readonly sequel: Sequel,
-  internal readonly is_joining: Bool = false,
 }
-  claim @window.earliest <= @due and min(@due, max_time) <= @window.latest
-  claim if @is_joining { @mark == 0 and @sequel is :order(_) }
+  claim match @wait {
+    :in_gap(window) => window.earliest <= @due and min(@due, max_time) <= window.latest
+    :after_join(order) => @mark == 0 and @sequel == :order(order)
+  }
 
 // The run of a started table, whose cycle begins at this time. Its wait has the limits of the last
 // point, whose gap leads to the first point in every later cycle.
@@ -40,13 +41,12 @@ internal fn Run.starting(table: Table, at: Time, sequel: Sequel) -> Run {
     latest: min(due + last.max_stretch, max_time),
   }
 
-  Run { mark: 0, due, window, sequel }
+  Run { mark: 0, due, wait: :in_gap(window), sequel }
 }
 
 // The run of a joined order, whose cycle begins at this time.
 internal fn Run.joining(table: Table, at: Time, order: OrderId) -> Run {
-  due = at + table.points[0].offset
-  Run { mark: 0, due, window: any_time, sequel: :order(order), is_joining: true }
+  Run { mark: 0, due: at + table.points[0].offset, wait: :after_join(order), sequel: :order(order) }
 }
 
 // The run that follows once this one reaches its mark. The next alarm is measured from this one,
@@ -59,7 +59,7 @@ internal fn Run.advanced(self, table: Table, correction: Int) -> Run {
   Run {
     mark: table.mark_after(@mark),
     due: @due + length + correction,
-    window: @next_window(table, length),
+    wait: :in_gap(@next_window(table, length)),
     sequel: @sequel,
   }
 }
@@ -69,15 +69,20 @@ internal fn Run.advanced(self, table: Table, correction: Int) -> Run {
 internal fn Run.hand_over(self, table: Table, next: Table, sequel: Sequel) -> Run {
   proved require @mark <= table.end_mark(), @due <= max_time
 
-  wait = next.points[0].offset
-  Run { mark: 0, due: @due + wait, window: @next_window(table, wait), sequel }
+  length = next.points[0].offset
+  Run { mark: 0, due: @due + length, wait: :in_gap(@next_window(table, length)), sequel }
 }
 
-// The run with its alarm moved by as much of `error` as its window allows, and not to before `now`.
+// The run with its alarm moved by as much of `error` as its wait allows, and not to before `now`.
 internal fn Run.retimed(self, error: Int, now: Time) -> Run {
   proved require now < @due <= max_time, error.abs() <= max_span
 
-  Run { ..self, due: (@due + error).clamp(max(now, @window.earliest), @window.latest) }
+  due = match @wait {
+    :in_gap(window) => (@due + error).clamp(max(now, window.earliest), window.latest)
+    :after_join(_) => (@due + error).clamp(now, max_time)
+  }
+
+  Run { ..self, due }
 }
 
 internal fn Run.with_sequel(self, sequel: Sequel) -> Run {
@@ -98,16 +103,20 @@ internal fn Run.error(self, table: Table, origin: Time, lead: Lead, at: Time) ->
   if as_delayed.abs() > as_due.abs() { as_delayed } else { as_due }
 }
 
-// The window of the alarm after this one, if the written wait between them is `wait`.
-fn Run.next_window(self, table: Table, wait: Span) -> Window {
+// The window of the alarm after this one, if the written wait between them is `length`.
+fn Run.next_window(self, table: Table, length: Span) -> Window {
   proved require @mark <= table.end_mark(), @due <= max_time
 
   // A point begins a gap. A cycle's end is partway through one, so its window carries on.
-  from = if @mark == table.end_mark() { @window } else { Window { earliest: @due, latest: @due } }
+  from = match @wait {
+    :in_gap(window) if @mark == table.end_mark() => window
+    else => Window { earliest: @due, latest: @due }
+  }
+
   leg = table.leg(@mark)
   Window {
-    earliest: max(from.earliest + wait - leg.max_shorten, @due),
-    latest: min(from.latest + wait + leg.max_stretch, max_time),
+    earliest: max(from.earliest + length - leg.max_shorten, @due),
+    latest: min(from.latest + length + leg.max_stretch, max_time),
   }
 }
 
@@ -115,7 +124,6 @@ fn Run.next_window(self, table: Table, wait: Span) -> Window {
 internal spec fn Run.is_moved(self, before: Run, later: Int) -> Bool {
   @due == before.due + later
     and @mark == before.mark
-    and @window == before.window
+    and @wait == before.wait
     and @sequel == before.sequel
-    and @is_joining == before.is_joining
 }

@@ -14,7 +14,7 @@ must only panic explicitly
 
 import ./alarms { Alarms, unset }
 import ./orders { Cursor }
-import ./runs { Run, Window }
+import ./runs { Run, Wait }
 import ./signal { Lead, Reading, Signal }
 import ./tables
 import ./ticks

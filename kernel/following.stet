@@ -33,9 +33,15 @@ pub fn Kernel.retime(edit self, id: TableId, now: Time) -> Int {
   claim if before.run_of(id) is some(run)
       and now < run.due <= ticks.max_time
       and @has_signal(now, now) {
-    before.error_to_retime(id, now) is some(error)
-      and run.due + result
-        == max(max(now, run.window.earliest), min(run.due + error, run.window.latest))
+    match run.wait {
+      :in_gap(window) => before.status(id, now) is :running(alignment)
+        and alignment.error() is some(error)
+        and run.due + result == max(max(now, window.earliest), min(run.due + error, window.latest))
+      :after_join(order) => before.slip(order) is some(slip) and {
+        half = @tables[id].cycle / 2
+        run.due + result == max(now, min(run.due + max(-half, min(slip, half)), ticks.max_time))
+      }
+    }
   } else {
     result == 0 and identical(self, before)
   }
@@ -53,7 +59,7 @@ pub fn Kernel.retime(edit self, id: TableId, now: Time) -> Int {
   // Except in a join's wait, it goes toward the nearer alignment and never past it, and the error
   // shrinks by the answer.
   claim every error: Int {
-    if before.is_off_by(id, error) and not before.is_joining(id) {
+    if before.is_off_by(id, error) and before.wait(id) is not some(:after_join(_)) {
       min(0, error) <= result <= max(0, error) and @is_off_by(id, error - result)
     }
   }
@@ -71,11 +77,10 @@ pub fn Kernel.retime(edit self, id: TableId, now: Time) -> Int {
   :running(run) = @states[id] else return 0
   if run.due <= now or run.due > ticks.max_time { return 0 }
   lead = @signal.lead(now, now) else return 0
-  error = if run.is_joining and run.sequel is :order(order) {
-    half = @tables[id].cycle / 2
-    @slip_by(order, lead).clamp(-half, half)
-  } else {
-    @tables[id].error_at(@origin(id), run.mark, run.due + lead)
+  table = @tables[id]
+  error = match run.wait {
+    :in_gap(_) => table.error_at(@origin(id), run.mark, run.due + lead)
+    :after_join(order) => @slip_by(order, lead).clamp(-(table.cycle / 2), table.cycle / 2)
   }
 
   moved = run.retimed(error, now)

@@ -50,13 +50,15 @@ pub fn Kernel.join(edit self, order: OrderId, now: Time) fails Refusal {
       at = @orders[order].planned_cycle(@tables, first.scene, first.cycle)
         - reading.show
         + reading.local
+      id = @orders[order].scenes[first.scene].table
       if at > ticks.max_time {
         fails :begins_too_late(order)
       } else {
         succeeds
           and @cursor(order) == first
           and at >= now
-          and @joins_at(@orders[order].scenes[first.scene].table, at)
+          and @begins_at(id, at)
+          and @wait(id) == :after_join(order)
       }
     } else {
       fails :no_cycle_left(order)

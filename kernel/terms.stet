@@ -10,6 +10,8 @@ spec fn Kernel.run_of(self, id: Int) -> Run? {
 // The index of the point that a table reaches next, or its number of points for the cycle's end.
 internal spec fn Kernel.next_mark(self, id: Int) -> Int? { @run_of(id)?.mark }
 
+internal spec fn Kernel.wait(self, id: Int) -> Wait? { @run_of(id)?.wait }
+
 spec fn Kernel.successor(self, id: Int) -> Int? {
   if @run_of(id) is some(run) and run.sequel is :successor(next) { next } else { none }
 }
@@ -73,46 +75,18 @@ spec fn Kernel.starts_at(self, id: Int, at: Int) -> Bool {
   points = @tables[id].points
   last = points[points.size - 1]
   @begins_at(id, at)
-    and @window(id) is some(window)
+    and @wait(id) is some(:in_gap(window))
     and window.earliest == max(0, at + points[0].offset - last.max_shorten)
     and window.latest == min(at + points[0].offset + last.max_stretch, ticks.max_time)
-    and not @is_joining(id)
 }
-
-// Like `begins_at`, for a wait that can be retimed by its slip to any time that the clock can read.
-spec fn Kernel.joins_at(self, id: Int, at: Int) -> Bool {
-  @begins_at(id, at)
-    and @window(id) == Window { earliest: 0, latest: ticks.max_time }
-    and @is_joining(id)
-}
-
-internal spec fn Kernel.is_joining(self, id: Int) -> Bool {
-  @run_of(id) is some(run) and run.is_joining
-}
-
-// What one retiming takes up if nothing stops it short: the error that `status` gives, or in a
-// join's wait as much of the slip as fits in half a cycle.
-spec fn Kernel.error_to_retime(self, id: TableId, now: Time) -> Int? {
-  if id >= @tables.size { return none }
-  if @is_joining(id) {
-    half = @tables[id].cycle / 2
-    return max(-half, min(try @slip(try @order_of(id)), half))
-  }
-
-  if @status(id, now) is :running(alignment) { alignment.error() } else { none }
-}
-
-internal spec fn Kernel.window(self, id: Int) -> Window? { @run_of(id)?.window }
 
 // A point's limits give the next alarm its window, which leaves a tick after the point. The end of
-// a cycle passes its own window on, with the part of the limit that didn't fit before it. No wait
-// that follows an event is a join's.
+// a cycle passes its own window on, with the part of the limit that didn't fit before it.
 internal spec fn Kernel.leaves_window(self, before: Kernel, event: Event) -> Bool {
   if event.kind is :finish { return true }
   table = @tables[event.table]
   id = if event.kind is :switch(next) { next } else { event.table }
-  window = @window(id) else return false
-  if @is_joining(id) { return false }
+  some(:in_gap(window)) = @wait(id) else return false
   if event.kind is :point(index) {
     point = table.points[index]
     distance = (table.points.get(index + 1)?.offset else table.cycle) - point.offset
@@ -120,7 +94,7 @@ internal spec fn Kernel.leaves_window(self, before: Kernel, event: Event) -> Boo
       and window.latest == min(event.at + distance + point.max_stretch, ticks.max_time)
   }
 
-  was = before.window(event.table) else return false
+  some(:in_gap(was)) = before.wait(event.table) else return false
   last = table.points[table.points.size - 1]
   spare = max(0, last.max_shorten - (table.cycle - last.offset - 1))
   wait = @tables[id].points[0].offset
@@ -132,8 +106,7 @@ internal spec fn Kernel.leaves_window(self, before: Kernel, event: Event) -> Boo
 internal spec fn Kernel.keeps_place(self, id: Int, before: Kernel) -> Bool {
   @next_mark(id) == before.next_mark(id)
     and @run_of(id)?.due == before.run_of(id)?.due
-    and @window(id) == before.window(id)
-    and @is_joining(id) == before.is_joining(id)
+    and @wait(id) == before.wait(id)
 }
 
 // At least as many as the events that polling could still report by `now`. A table has at most two
