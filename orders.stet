@@ -2,7 +2,7 @@
 //
 // The plan is worked out from the counts and never listed, since a count can be 10^18.
 
-import ./tables { Table }
+import ./tables { Table, TableId }
 import ./ticks { Estimate, Time, max_time }
 
 // An order's index in the list that its kernel was made from.
@@ -56,6 +56,13 @@ internal fn Order.fault(self, tables: [Table]) -> OrderFault? {
   none
 }
 
+// The table that the cursor's scene plays.
+internal fn Order.table_at(self, cursor: Cursor) -> TableId {
+  proved require cursor.scene < @scenes.size
+
+  @scenes[cursor.scene].table
+}
+
 internal fn Order.is_last_cycle(self, cursor: Cursor) -> Bool {
   proved require cursor.scene < @scenes.size and cursor.cycle < @scenes[cursor.scene].cycles
 
@@ -66,7 +73,7 @@ internal fn Order.is_last_cycle(self, cursor: Cursor) -> Bool {
 internal fn Order.cycle_begins(self, tables: [Table], cursor: Cursor) -> Time {
   proved require @is_playable(tables), @has(tables, cursor)
 
-  cursor.origin + cursor.cycle * tables[@scenes[cursor.scene].table].cycle
+  cursor.origin + cursor.cycle * tables[@table_at(cursor)].cycle
 }
 
 // The start of the scene that follows when the cursor's cycle ends, or none after the last scene.
@@ -74,7 +81,7 @@ internal fn Order.next_scene(self, tables: [Table], cursor: Cursor) -> Cursor? {
   proved require @is_playable(tables), @has(tables, cursor)
 
   if cursor.scene + 1 == @scenes.size { return none }
-  length = tables[@scenes[cursor.scene].table].cycle
+  length = tables[@table_at(cursor)].cycle
   Cursor { scene: cursor.scene + 1, origin: @cycle_begins(tables, cursor) + length }
 }
 

@@ -65,11 +65,12 @@ internal fn Run.advanced(self, table: Table, correction: Int) -> Run {
 }
 
 // The run of `next`, which takes over as this one's cycle ends. The gap across the switch keeps to
-// the limits of `table`'s last point.
-internal fn Run.hand_over(self, table: Table, next: Table, sequel: Sequel) -> Run {
+// the limits of `table`'s last point. An order carries on, and a successor repeats.
+internal fn Run.handed_over(self, table: Table, next: Table) -> Run {
   proved require @mark <= table.end_mark(), @due <= max_time
 
   length = next.points[0].offset
+  sequel: Sequel = if @sequel is :order(_) { @sequel } else { :repeat }
   Run { mark: 0, due: @due + length, wait: :in_gap(@next_window(table, length)), sequel }
 }
 

@@ -12,8 +12,8 @@ pub module
 
 must only panic explicitly
 
-import ./alarms { Alarms, unset }
 import ./orders { Cursor }
+import ./roster { Roster }
 import ./runs { Run, Wait }
 import ./signal { Lead, Reading, Signal }
 import ./tables

@@ -8,7 +8,7 @@ pub fn Kernel.alarm(self, id: TableId) -> Int? {
 
   claim result == @run_of(id)?.due
 
-  if @states[id] is :running(run) { run.due } else { none }
+  if @roster.states[id] is :running(run) { run.due } else { none }
 }
 
 // The earliest of the tables' alarms, for a controller that has a single timer.
@@ -21,7 +21,7 @@ pub fn Kernel.next_alarm(self) -> Int? {
     if @alarm(id) is some(due) { result is some(earliest) and earliest <= due }
   }
 
-  @alarms.earliest()?.at
+  @roster.earliest()?.at
 }
 
 // Whether a table is running, and if so how its pending alarm compares with show time. If that's
@@ -30,12 +30,12 @@ pub fn Kernel.status(self, id: TableId, now: Time) -> Status {
   require id < @tables.size
 
   claim match result {
-    :stopped => @states[id] is :stopped
-    :queued => @states[id] is :queued(_) | :waiting(_)
+    :stopped => @roster.states[id] is :stopped
+    :queued => @roster.states[id] is :queued(_) | :waiting(_)
     :running(alignment) => @is_accurate(id, now, now, alignment)
   }
 
-  match @states[id] {
+  match @roster.states[id] {
     :stopped => :stopped
     :queued(_) | :waiting(_) => :queued
     :running(run) => :running(@alignment(id, run, now, now))

@@ -11,7 +11,7 @@ pub fn Kernel.queue(edit self, next: TableId, after: TableId) fails Refusal {
     fails :in_order(after)
   } else if (old self).alarm(after) is none {
     fails :not_running(after)
-  } else if old @states[next] is :stopped or (old self).successor(after) == next {
+  } else if old @roster.states[next] is :stopped or (old self).successor(after) == next {
     succeeds
   } else {
     fails :not_stopped(next)
@@ -22,13 +22,13 @@ pub fn Kernel.queue(edit self, next: TableId, after: TableId) fails Refusal {
     @keeps_place(id, old self) and (id == after or @successor(id) == (old self).successor(id))
   }
 
-  if @states[after].order() is not none { fail :in_order(after) }
-  :running(run) = @states[after] else fail :not_running(after)
+  if @roster.states[after].order() is not none { fail :in_order(after) }
+  :running(run) = @roster.states[after] else fail :not_running(after)
   if run.sequel == :successor(next) { return }
-  if @states[next] is not :stopped { fail :not_stopped(next) }
-  if run.sequel is :successor(replaced) { @states[replaced] = :stopped }
-  @states[after] = :running(run.with_sequel(:successor(next)))
-  @states[next] = :queued(after)
+  if @roster.states[next] is not :stopped { fail :not_stopped(next) }
+  if run.sequel is :successor(replaced) { @roster.set(replaced, :stopped) }
+  @roster.set_sequel(after, :successor(next))
+  @roster.set(next, :queued(after))
 }
 
 // Ends an order's current scene at the next end of a cycle that `poll` reports. The later scenes
@@ -42,7 +42,7 @@ pub fn Kernel.cue(edit self, order: OrderId) fails Refusal {
     fails :not_playing(order) and identical(self, old self)
   }
 
-  claim @states == old @states and @slip(order) == (old self).slip(order)
+  claim @roster.states == old @roster.states and @slip(order) == (old self).slip(order)
   claim every other in 0..@orders.size {
     other == order or @cursor(other) == (old self).cursor(other)
   }
@@ -59,10 +59,10 @@ pub fn Kernel.stop(edit self, id: TableId) {
 
   spec held_by = (old self).order_of(id)
 
-  claim @states[id] is :stopped
+  claim @roster.states[id] is :stopped
   claim every other in 0..@tables.size {
     if held_by is some(order) and @orders[order].names(other) {
-      @states[other] is :stopped
+      @roster.states[other] is :stopped
     } else {
       other == id or @keeps_place(other, old self)
     }
@@ -77,25 +77,24 @@ pub fn Kernel.stop(edit self, id: TableId) {
     @successor(other) == if other == id or successor == id { none } else { successor }
   }
 
-  match @states[id] {
+  match @roster.states[id] {
     :stopped => {}
-    :queued(after) => if edit @states[after] is :running(run) { run = run.with_sequel(:repeat) }
+    :queued(after) => @roster.set_sequel(after, :repeat)
     :waiting(order) => return @stop_order(order)
     :running(run) => match run.sequel {
       :repeat => {}
-      :successor(next) => @states[next] = :stopped
+      :successor(next) => @roster.set(next, :stopped)
       :order(order) => return @stop_order(order)
     }
   }
 
-  @states[id] = :stopped
-  @alarms.clear(id)
+  @roster.set(id, :stopped)
 }
 
 fn Kernel.stop_order(edit self, order: OrderId) {
   proved require @cursor(order) is not none
 
-  @alarms.clear(@orders[order].scenes[@current_cursor(order).scene].table)
-  set_states(edit @states, @orders[order], :stopped)
+  @roster.set(@orders[order].table_at(@current_cursor(order)), :stopped)
+  @roster.set_all(@orders[order], :stopped)
   @cursors[order] = none
 }

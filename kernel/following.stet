@@ -5,14 +5,14 @@ part of showtime
 // Records that the show's clock read `show` when the controller's read `local`, in place of any
 // earlier reading. It moves no alarm: each wait is corrected as it begins, or by `retime`.
 pub fn Kernel.sync(edit self, local: Time, show: Time) {
-  claim @signal.latest == Reading { local, show } and @states == old @states
+  claim @signal.latest == Reading { local, show } and @roster.states == old @roster.states
 
   @signal.latest = Reading { local, show }
 }
 
 // Treats the signal as lost until the next reading, without waiting for the timeout.
 pub fn Kernel.drop_signal(edit self) {
-  claim @signal.latest is none and @states == old @states
+  claim @signal.latest is none and @roster.states == old @roster.states
 
   @signal.latest = none
 }
@@ -53,7 +53,10 @@ pub fn Kernel.retime(edit self, id: TableId, now: Time) -> Int {
     @run_of(id) is none
   }
 
-  claim every other in 0..@tables.size { other == id or @states[other] == before.states[other] }
+  claim every other in 0..@tables.size {
+    other == id or @roster.states[other] == before.roster.states[other]
+  }
+
   claim @cursors == before.cursors
 
   // Except in a join's wait, it goes toward the nearer alignment and never past it, and the error
@@ -74,7 +77,7 @@ pub fn Kernel.retime(edit self, id: TableId, now: Time) -> Int {
     }
   }
 
-  :running(run) = @states[id] else return 0
+  :running(run) = @roster.states[id] else return 0
   if run.due <= now or run.due > ticks.max_time { return 0 }
   lead = @signal.lead(now, now) else return 0
   table = @tables[id]
@@ -84,7 +87,6 @@ pub fn Kernel.retime(edit self, id: TableId, now: Time) -> Int {
   }
 
   moved = run.retimed(error, now)
-  @states[id] = :running(moved)
-  @alarms.set(id, moved.due)
+  @roster.set(id, :running(moved))
   moved.due - run.due
 }

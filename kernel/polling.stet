@@ -43,9 +43,9 @@ pub fn Kernel.poll(edit self, now: Time) -> Event? {
       :switch(next) => is_end
         and @begins_at(next, event.at)
         and if is_in_order {
-          next == event.table or @states[event.table] is :waiting(_)
+          next == event.table or @roster.states[event.table] is :waiting(_)
         } else {
-          successor == next and @states[event.table] is :stopped
+          successor == next and @roster.states[event.table] is :stopped
         }
       :finish => is_end and is_in_order
     }
@@ -54,9 +54,11 @@ pub fn Kernel.poll(edit self, now: Time) -> Event? {
   claim if result is some(event) {
     every id in 0..@tables.size {
       if event.kind is :finish and before.order_of(id) == before.order_of(event.table) {
-        @states[id] is :stopped
+        @roster.states[id] is :stopped
       } else {
-        id == event.table or event.kind == :switch(id) or @states[id] == before.states[id]
+        id == event.table
+          or event.kind == :switch(id)
+          or @roster.states[id] == before.roster.states[id]
       }
     }
   }
@@ -123,19 +125,17 @@ pub fn Kernel.poll(edit self, now: Time) -> Event? {
 
   claim if result is not none { @backlog(now) < before.backlog(now) }
 
-  alarm = try @alarms.earliest()
+  alarm = try @roster.earliest()
   if alarm.at > now { return none }
   id = alarm.table
-  :running(run) = @states[id] else panic("only a running table has an alarm")
+  run = @roster.run(id)
   table = @tables[id]
 
   spec origin = @origin(id)
   alignment = @alignment(id, run, run.due, now)
   is_end = run.mark == table.end_mark()
   if is_end and run.sequel is :successor(next) {
-    next_run = run.hand_over(table, @tables[next], :repeat)
-    @stop(id)
-    @begin(next, next_run)
+    @roster.hand_over(@tables, id, next)
     return Event { table: id, at: run.due, kind: :switch(next), alignment, correction: 0 }
   }
 
@@ -160,8 +160,7 @@ pub fn Kernel.poll(edit self, now: Time) -> Event? {
   kind: EventKind = if is_end { :cycle_end } else { :point(run.mark) }
   event = Event { table: id, at: run.due, kind, alignment, correction }
   advanced = run.advanced(table, correction)
-  @states[id] = :running(advanced)
-  @alarms.set(id, advanced.due)
+  @roster.set(id, :running(advanced))
   event
 }
 
@@ -182,6 +181,7 @@ pub fn Kernel.tasks(self, event: Event) -> [Task] {
 fn Kernel.end_scene(edit self, order: OrderId, cursor: Cursor) -> EventKind {
   proved require @cursor(order) == cursor
   proved require @run_of(@orders[order].scenes[cursor.scene].table) is some(run)
+    and run.mark == @tables[@orders[order].table_at(cursor)].end_mark()
     and run.due <= ticks.max_time
 
   next = @orders[order].next_scene(@tables, cursor) else {
@@ -189,15 +189,8 @@ fn Kernel.end_scene(edit self, order: OrderId, cursor: Cursor) -> EventKind {
     return :finish
   }
 
-  ended = @orders[order].scenes[cursor.scene].table
-  :running(ending) = @states[ended] else panic("the current scene's table is running")
-  @states[ended] = :waiting(order)
-  @alarms.clear(ended)
-
-  id = @orders[order].scenes[next.scene].table
-  run = ending.hand_over(@tables[ended], @tables[id], :order(order))
+  id = @orders[order].table_at(next)
+  @roster.hand_over(@tables, @orders[order].table_at(cursor), id)
   @cursors[order] = next
-  @states[id] = :running(run)
-  @alarms.set(id, run.due)
   :switch(id)
 }

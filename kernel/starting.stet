@@ -6,12 +6,14 @@ part of showtime
 pub fn Kernel.start(edit self, id: TableId, at: Time) fails Refusal {
   require id < @tables.size
 
-  claim if old @states[id] is :stopped { succeeds } else { fails :not_stopped(id) }
+  claim if old @roster.states[id] is :stopped { succeeds } else { fails :not_stopped(id) }
   claim if succeeds { @starts_at(id, at) } else { identical(self, old self) }
-  claim every other in 0..@tables.size { other == id or @states[other] == old @states[other] }
+  claim every other in 0..@tables.size {
+    other == id or @roster.states[other] == old @roster.states[other]
+  }
 
-  if @states[id] is not :stopped { fail :not_stopped(id) }
-  @begin(id, Run.starting(@tables[id], at, :repeat))
+  if @roster.states[id] is not :stopped { fail :not_stopped(id) }
+  @roster.set(id, :running(Run.starting(@tables[id], at, :repeat)))
 }
 
 // Starts an order whose first scene begins at the given time on the controller's clock.
@@ -33,8 +35,9 @@ pub fn Kernel.start_order(edit self, order: OrderId, at: Time) fails Refusal {
   }
 
   @check_stopped(order)
-  run = Run.starting(@tables[@orders[order].scenes[0].table], at, :order(order))
-  @begin_order(order, Cursor { scene: 0, origin: @orders[order].begins }, run)
+  cursor = Cursor { scene: 0, origin: @orders[order].begins }
+  table = @tables[@orders[order].table_at(cursor)]
+  @begin_order(order, cursor, Run.starting(table, at, :order(order)))
 }
 
 // Starts an order partway through, at the first cycle whose planned beginning isn't before show
@@ -78,46 +81,24 @@ pub fn Kernel.join(edit self, order: OrderId, now: Time) fails Refusal {
   cursor = @orders[order].first_cycle_from(@tables, now + lead) else fail :no_cycle_left(order)
   at = Time.of(@orders[order].cycle_begins(@tables, cursor) - lead)
     else fail :begins_too_late(order)
-  run = Run.joining(@tables[@orders[order].scenes[cursor.scene].table], at, order)
-  @begin_order(order, cursor, run)
-}
-
-fn Kernel.begin(edit self, id: TableId, run: Run) {
-  proved require id < @tables.size and @states[id] is :stopped
-  proved require run.mark == 0 and run.sequel is :repeat
-
-  @states[id] = :running(run)
-  @alarms.set(id, run.due)
+  table = @tables[@orders[order].table_at(cursor)]
+  @begin_order(order, cursor, Run.joining(table, at, order))
 }
 
 fn Kernel.check_stopped(self, order: OrderId) fails Refusal {
   proved require order < @orders.size
 
   for scene in @orders[order].scenes {
-    if @states[scene.table] is not :stopped { fail :not_stopped(scene.table) }
+    if @roster.states[scene.table] is not :stopped { fail :not_stopped(scene.table) }
   }
 }
 
 fn Kernel.begin_order(edit self, order: OrderId, cursor: Cursor, run: Run) {
   proved require order < @orders.size and @orders[order].has(@tables, cursor)
-  proved require every scene in @orders[order].scenes { @states[scene.table] is :stopped }
+  proved require every scene in @orders[order].scenes { @roster.states[scene.table] is :stopped }
   proved require run.mark == 0 and run.sequel == :order(order)
 
-  set_states(edit @states, @orders[order], :waiting(order))
-  id = @orders[order].scenes[cursor.scene].table
+  @roster.set_all(@orders[order], :waiting(order))
+  @roster.set(@orders[order].table_at(cursor), :running(run))
   @cursors[order] = cursor
-  @states[id] = :running(run)
-  @alarms.set(id, run.due)
-}
-
-// Puts all of an order's tables in the same state.
-fn set_states(edit states: List<State>, order: Order, state: State) {
-  proved require every scene in order.scenes { scene.table < states.size }
-
-  claim states.size == (old states).size
-  claim every id in 0..states.size {
-    states[id] == if order.names(id) { state } else { old states[id] }
-  }
-
-  for scene in order.scenes { states[scene.table] = state }
 }

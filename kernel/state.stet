@@ -5,9 +5,8 @@ part of showtime
 pub type Kernel {
   pub readonly tables: List<Table>,
   pub readonly orders: List<Order>,
-  states: List<State>,
+  roster: Roster,
   cursors: List<Cursor?>,  // Each order has one while it's playing.
-  alarms: Alarms,
   signal: Signal,
 }
   claim every method {
@@ -34,28 +33,23 @@ pub type Kernel {
   }
 
   claim @cursors.size == @orders.size
-  claim @states.size == @tables.size and @tables.size <= @alarms.capacity()
+  claim @roster.states.size == @tables.size
   claim every order in @orders { order.is_playable(@tables) }
 
-  // A running table has one alarm, for its next mark, and no other table has any.
-  claim every id in 0..@alarms.capacity() {
-    @alarms.time_of(id) == if @states.get(id) is some(:running(run)) { run.due } else { unset }
-  }
-
-  claim every id, state in @states {
+  claim every id, state in @roster.states {
     if state is :running(run) { run.mark <= @tables[id].points.size }
   }
 
   // A running table and the one that's queued after it name each other.
-  claim every id, state in @states {
+  claim every id, state in @roster.states {
     if state is :running(run) and run.sequel is :successor(next) {
-      @states.get(next) is some(:queued(after)) and after == id
+      @roster.states.get(next) is some(:queued(after)) and after == id
     }
   }
 
-  claim every id, state in @states {
+  claim every id, state in @roster.states {
     if state is :queued(after) {
-      @states.get(after) is some(:running(run)) and run.sequel == :successor(id)
+      @roster.states.get(after) is some(:running(run)) and run.sequel == :successor(id)
     }
   }
 
@@ -67,7 +61,7 @@ pub type Kernel {
     }
   }
 
-  claim every id, state in @states {
+  claim every id, state in @roster.states {
     if state.order() is some(order) {
       @cursor(order) is some(cursor)
         and @orders[order].names(id)
@@ -80,7 +74,8 @@ pub type Kernel {
 pub fn Kernel.new(take tables: List<Table>, signal_timeout: Int) -> Kernel {
   require signal_timeout >= 0
 
-  claim identical(result.tables, old tables) and result.states.all(state => state is :stopped)
+  claim identical(result.tables, old tables)
+    and result.roster.states.all(state => state is :stopped)
   claim result.signal == Signal { timeout: signal_timeout, latest: none }
   claim result.orders.is_empty()
 
@@ -99,7 +94,7 @@ pub fn Kernel.with_orders(
   claim if succeeds {
     identical(result.tables, old tables)
       and identical(result.orders, old orders)
-      and result.states.all(state => state is :stopped)
+      and result.roster.states.all(state => state is :stopped)
       and result.signal == Signal { timeout: signal_timeout, latest: none }
   }
 
@@ -127,9 +122,8 @@ fn Kernel.assemble(
   Kernel {
     tables,
     orders,
-    states: List.filled(count, State.stopped),
+    roster: Roster.new(count),
     cursors,
-    alarms: Alarms.new(count),
     signal: Signal { timeout: signal_timeout },
   }
 }
@@ -154,7 +148,7 @@ fn Kernel.alignment(self, id: TableId, run: Run, at: Time, now: Time) -> Alignme
 fn Kernel.origin(self, id: TableId) -> Time {
   proved require id < @tables.size
 
-  if @states[id].order() is some(order) {
+  if @roster.states[id].order() is some(order) {
     @current_cursor(order).origin
   } else {
     @tables[id].origin
@@ -167,8 +161,8 @@ fn Kernel.slip_by(self, order: OrderId, lead: Lead) -> Int {
   proved require @cursor(order) is not none
 
   cursor = @current_cursor(order)
-  id = @orders[order].scenes[cursor.scene].table
-  :running(run) = @states[id] else panic("the current scene's table is running")
+  id = @orders[order].table_at(cursor)
+  run = @roster.run(id)
   @orders[order].cycle_begins(@tables, cursor) + @tables[id].position(run.mark) - (run.due + lead)
 }
 
@@ -176,18 +170,5 @@ fn Kernel.slip_by(self, order: OrderId, lead: Lead) -> Int {
 internal fn Kernel.are_in_one_order(self, a: TableId, b: TableId) -> Bool {
   require a < @tables.size, b < @tables.size
 
-  @states[a].order() is some(order) and @states[b].order() == order
-}
-
-// A queued table names the one whose successor it is. An order's tables wait while another of them
-// is running.
-type State = stopped | queued(TableId) | waiting(OrderId) | running(Run)
-
-// The playing order that a table in this state is in, if it's in one.
-fn State.order(self) -> OrderId? {
-  match self {
-    :stopped | :queued(_) => none
-    :waiting(order) => order
-    :running(run) => if run.sequel is :order(order) { order } else { none }
-  }
+  @roster.states[a].order() is some(order) and @roster.states[b].order() == order
 }

@@ -4,7 +4,7 @@
 part of showtime
 
 spec fn Kernel.run_of(self, id: Int) -> Run? {
-  if @states.get(id) is some(:running(run)) { run } else { none }
+  if @roster.states.get(id) is some(:running(run)) { run } else { none }
 }
 
 // The index of the point that a table reaches next, or its number of points for the cycle's end.
@@ -31,18 +31,19 @@ internal spec fn Kernel.slip(self, order: Int) -> Int? {
 }
 
 // The playing order that a table is in.
-internal spec fn Kernel.order_of(self, id: Int) -> Int? { try (try @states.get(id)).order() }
+internal spec fn Kernel.order_of(self, id: Int) -> Int? { try (try @roster.states.get(id)).order() }
 
 // The first of an order's tables, in the order of its scenes, that isn't stopped.
 spec fn Kernel.first_not_stopped(self, order: Int) -> Int? {
   scenes = @orders[order].scenes
-  scenes[try scenes.find_where(scene => @states[scene.table] is not :stopped)].table
+  scenes[try scenes.find_where(scene => @roster.states[scene.table] is not :stopped)].table
 }
 
 // Nothing has changed of any other order, or of any table that this order doesn't name.
 spec fn Kernel.changes_only(self, order: Int, before: Kernel) -> Bool {
-  (every id in 0..@tables.size { @orders[order].names(id) or @states[id] == before.states[id] })
-    and every other in 0..@orders.size { other == order or @cursor(other) == before.cursor(other) }
+  (every id in 0..@tables.size {
+    @orders[order].names(id) or @roster.states[id] == before.roster.states[id]
+  }) and every other in 0..@orders.size { other == order or @cursor(other) == before.cursor(other) }
 }
 
 // An order moves on by one cycle at each end of a cycle, and leaves a scene just at the end of its
@@ -114,7 +115,7 @@ internal spec fn Kernel.keeps_place(self, id: Int, before: Kernel) -> Bool {
 internal spec fn Kernel.backlog(self, now: Time) -> Int {
   claim result >= 0
 
-  @states.sum(state => match state {
+  @roster.states.sum(state => match state {
     :stopped | :waiting(_) => 0
     :queued(_) => 2 * now + 1
     :running(run) => max(0, 2 * (now - run.due) + if run.mark == 0 { 1 } else { 2 })
