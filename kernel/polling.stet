@@ -129,39 +129,19 @@ pub fn Kernel.poll(edit self, now: Time) -> Event? {
   if alarm.at > now { return none }
   id = alarm.table
   run = @roster.run(id)
-  table = @tables[id]
-
-  spec origin = @origin(id)
   alignment = @alignment(id, run, run.due, now)
-  is_end = run.mark == table.end_mark()
-  if is_end and run.sequel is :successor(next) {
-    @roster.hand_over(@tables, id, next)
-    return Event { table: id, at: run.due, kind: :switch(next), alignment, correction: 0 }
+  kind: EventKind = if run.mark < @tables[id].end_mark() {
+    :point(run.mark)
+  } else {
+    @end_cycle(id)
   }
 
-  if is_end and run.sequel is :order(order) {
-    cursor = @current_cursor(order)
-    if @orders[order].is_last_cycle(cursor) {
-      kind = @end_scene(order, cursor)
-      return Event { table: id, at: run.due, kind, alignment, correction: 0 }
-    }
-
-    @cursors[order] = Cursor { ..cursor, cycle: cursor.cycle + 1 }
+  correction = match kind {
+    :point(_) | :cycle_end => @advance(id, alignment.error() else 0)
+    :switch(_) | :finish => 0
   }
 
-  leg = table.leg(run.mark)
-  correction = if alignment.error() is some(error) { leg.correction(error) } else { 0 }
-
-  // What this wait doesn't correct is the error at the next mark.
-  proof if @signal.lead(run.due, now) is some(lead) {
-    tables.error_shrinks(table, origin, run.mark, run.due + lead, correction)
-  }
-
-  kind: EventKind = if is_end { :cycle_end } else { :point(run.mark) }
-  event = Event { table: id, at: run.due, kind, alignment, correction }
-  advanced = run.advanced(table, correction)
-  @roster.set(id, :running(advanced))
-  event
+  Event { table: id, at: run.due, kind, alignment, correction }
 }
 
 // The tasks that one of this kernel's events activates. The end of a cycle has none.
@@ -177,20 +157,67 @@ pub fn Kernel.tasks(self, event: Event) -> [Task] {
   if event.kind is :point(index) { @tables[event.table].points[index].tasks } else { [] }
 }
 
-// Ends the scene that the order is playing, and begins the next at the same time, if there is one.
-fn Kernel.end_scene(edit self, order: OrderId, cursor: Cursor) -> EventKind {
-  proved require @cursor(order) == cursor
-  proved require @run_of(@orders[order].scenes[cursor.scene].table) is some(run)
-    and run.mark == @tables[@orders[order].table_at(cursor)].end_mark()
-    and run.due <= ticks.max_time
+// Sends a table on from its mark to the next, and returns the correction that it made to that wait.
+fn Kernel.advance(edit self, id: TableId, error: Int) -> Int {
+  proved require @run_of(id) is some(run) and run.due <= ticks.max_time
 
-  next = @orders[order].next_scene(@tables, cursor) else {
+  // What this wait doesn't correct is the error at the next mark.
+  claim if (old self).is_off_by(id, error) { @is_off_by(id, error - result) }
+
+  run = @roster.run(id)
+  table = @tables[id]
+  correction = table.leg(run.mark).correction(error)
+  proof if @is_off_by(id, error) and @signal.latest is some(reading) {
+    tables.error_shrinks(
+      table,
+      @origin(id),
+      run.mark,
+      reading.show + run.due - reading.local,
+      correction,
+    )
+  }
+
+  @roster.set(id, :running(run.advanced(table, correction)))
+  correction
+}
+
+// Makes the switch or the finish that's due as a table's cycle ends, and says which it was. After a
+// plain `cycle_end`, the table has still to advance.
+fn Kernel.end_cycle(edit self, id: TableId) -> EventKind {
+  proved require @is_ending_cycle(id)
+
+  match @roster.run(id).sequel {
+    :repeat => :cycle_end
+    :successor(next) => {
+      @roster.hand_over(@tables, id, next)
+      :switch(next)
+    }
+    :order(order) => @end_cycle_in_order(id, order)
+  }
+}
+
+// The order goes on to its scene's next cycle, or else to its next scene, or else it finishes.
+fn Kernel.end_cycle_in_order(edit self, id: TableId, order: OrderId) -> EventKind {
+  proved require @is_ending_cycle(id) and @order_of(id) == order
+
+  cursor = @current_cursor(order)
+  if not @orders[order].is_last_cycle(cursor) {
+    @cursors[order] = Cursor { ..cursor, cycle: cursor.cycle + 1 }
+    return :cycle_end
+  }
+
+  following = @orders[order].next_scene(@tables, cursor) else {
     @stop_order(order)
     return :finish
   }
 
-  id = @orders[order].table_at(next)
-  @roster.hand_over(@tables, @orders[order].table_at(cursor), id)
-  @cursors[order] = next
-  :switch(id)
+  next = @orders[order].table_at(following)
+  @roster.hand_over(@tables, id, next)
+  @cursors[order] = following
+  :switch(next)
+}
+
+// The table's next event is the end of its cycle, at a time that the clock can read.
+spec fn Kernel.is_ending_cycle(self, id: Int) -> Bool {
+  @run_of(id) is some(run) and run.mark == @tables[id].points.size and run.due <= ticks.max_time
 }

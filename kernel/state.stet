@@ -17,16 +17,16 @@ pub type Kernel {
   claim every method except [sync, drop_signal] { @signal == old @signal }
 
   // No other call, even one that's added later, can move a running table or call off a switch.
-  claim every method except [poll, stop, retime, end_scene, stop_order] {
+  claim every pub method except [poll, stop, retime] {
     every id in 0..@tables.size { (old self).run_of(id) is none or @keeps_place(id, old self) }
   }
 
-  claim every method except [poll, stop, queue] {
+  claim every pub method except [poll, stop, queue] {
     every id in 0..@tables.size { @successor(id) == (old self).successor(id) }
   }
 
   // Nor can any other call move a playing order.
-  claim every method except [poll, stop, cue, end_scene, stop_order] {
+  claim every pub method except [poll, stop, cue] {
     every order in 0..@orders.size {
       (old self).cursor(order) is none or @cursor(order) == (old self).cursor(order)
     }
