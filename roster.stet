@@ -42,7 +42,8 @@ internal fn Roster.run(self, id: TableId) -> Run {
   if @states[id] is :running(run) { run } else { panic("the table is running") }
 }
 
-internal fn Roster.set(edit self, id: TableId, state: State) {
+// It's inline so that each caller keeps only the branch that it needs.
+internal inline fn Roster.set(edit self, id: TableId, state: State) {
   proved require id < @states.size
 
   if state is :running(run) {

@@ -14,7 +14,7 @@ must only panic explicitly
 
 import ./orders { Cursor }
 import ./roster { Roster }
-import ./runs { Run, Wait }
+import ./runs { Run, Sequel, Wait }
 import ./signal { Lead, Reading, Signal }
 import ./tables
 import ./ticks

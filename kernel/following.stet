@@ -80,13 +80,14 @@ pub fn Kernel.retime(edit self, id: TableId, now: Time) -> Int {
   :running(run) = @roster.states[id] else return 0
   if run.due <= now or run.due > ticks.max_time { return 0 }
   lead = @signal.lead(now, now) else return 0
-  table = @tables[id]
-  error = match run.wait {
-    :in_gap(_) => table.error_at(@origin(id), run.mark, run.due + lead)
-    :after_join(order) => @slip_by(order, lead).clamp(-(table.cycle / 2), table.cycle / 2)
+  moved = match run.wait {
+    :in_gap(_) => run.retimed(@tables[id].error_at(@origin(id), run.mark, run.due + lead), now)
+    :after_join(order) => {
+      half = @tables[id].cycle / 2
+      run.retimed(@slip_by(order, lead).clamp(-half, half), now)
+    }
   }
 
-  moved = run.retimed(error, now)
   @roster.set(id, :running(moved))
   moved.due - run.due
 }

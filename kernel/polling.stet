@@ -130,17 +130,14 @@ pub fn Kernel.poll(edit self, now: Time) -> Event? {
   id = alarm.table
   run = @roster.run(id)
   alignment = @alignment(id, run, run.due, now)
-  kind: EventKind = if run.mark < @tables[id].end_mark() {
-    :point(run.mark)
-  } else {
-    @end_cycle(id)
+  error = alignment.error() else 0
+  if run.mark < @tables[id].end_mark() {
+    correction = @advance(id, run, error)
+    return Event { table: id, at: run.due, kind: :point(run.mark), alignment, correction }
   }
 
-  correction = match kind {
-    :point(_) | :cycle_end => @advance(id, alignment.error() else 0)
-    :switch(_) | :finish => 0
-  }
-
+  kind = @end_cycle(id, run.sequel)
+  correction = if kind is :cycle_end { @advance(id, run, error) } else { 0 }
   Event { table: id, at: run.due, kind, alignment, correction }
 }
 
@@ -158,13 +155,13 @@ pub fn Kernel.tasks(self, event: Event) -> [Task] {
 }
 
 // Sends a table on from its mark to the next, and returns the correction that it made to that wait.
-fn Kernel.advance(edit self, id: TableId, error: Int) -> Int {
-  proved require @run_of(id) is some(run) and run.due <= ticks.max_time
+// It's inline because a call here costs a measurable share of each event.
+inline fn Kernel.advance(edit self, id: TableId, run: Run, error: Int) -> Int {
+  proved require @run_of(id) == run and run.due <= ticks.max_time
 
   // What this wait doesn't correct is the error at the next mark.
   claim if (old self).is_off_by(id, error) { @is_off_by(id, error - result) }
 
-  run = @roster.run(id)
   table = @tables[id]
   correction = table.leg(run.mark).correction(error)
   proof if @is_off_by(id, error) and @signal.latest is some(reading) {
@@ -183,10 +180,10 @@ fn Kernel.advance(edit self, id: TableId, error: Int) -> Int {
 
 // Makes the switch or the finish that's due as a table's cycle ends, and says which it was. After a
 // plain `cycle_end`, the table has still to advance.
-fn Kernel.end_cycle(edit self, id: TableId) -> EventKind {
-  proved require @is_ending_cycle(id)
+fn Kernel.end_cycle(edit self, id: TableId, sequel: Sequel) -> EventKind {
+  proved require @is_ending_cycle(id) and @run_of(id)?.sequel == sequel
 
-  match @roster.run(id).sequel {
+  match sequel {
     :repeat => :cycle_end
     :successor(next) => {
       @roster.hand_over(@tables, id, next)
