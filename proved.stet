@@ -95,8 +95,7 @@ pub fn perform(edit kernel: Kernel, call: Call) -> Event? {
     }
   }
 
-  claim if result is some(event) and call is :poll(now) { is_step(before, event, now, kernel) }
-  claim if result is some(event) { kernel.leaves_window(before, event) }
+  claim if result is some(event) and call is :poll(now) { kernel.takes_step(before, event, now) }
 
   match call {
     :poll(now) => return kernel.poll(now)
@@ -359,9 +358,9 @@ pub fn first_event(edit kernel: Kernel, start: Start, at: Time, calls: [Call]) -
 
   // It's the first point, and within the last point's limits of where the start put it.
   claim if result is some(event) {
-    points = kernel.tables[event.table].points
-    last = points[points.size - 1]
-    change = event.at - (at + points[0].offset)
+    table = kernel.tables[event.table]
+    last = table.last_point()
+    change = event.at - (at + table.points[0].offset)
     event.kind == :point(0) and -last.max_shorten <= change <= last.max_stretch
   }
 
@@ -514,6 +513,8 @@ pub fn poll_beside_slip(edit kernel: Kernel, order: OrderId, now: Time) -> Event
     event.alignment is :in_step(0) | :no_signal and event.correction == 0
   }
 
+  // The plan is a whole number of cycles from the scene's origin, so no slip means no error.
+  prove if kernel.slip(order) == 0 { kernel.is_off_by(id, 0) }
   kernel.poll(now)
 }
 
@@ -535,41 +536,6 @@ spec fn is_in_window(kernel: Kernel, id: Size) -> Bool {
   }
 }
 
-// What the laws need of `poll`'s claims, about the table whose event it reported.
-spec fn is_step(before: Kernel, event: Event, now: Time, after: Kernel) -> Bool {
-  id = event.table
-  table = before.tables.get(id) else return false
-  mark = before.next_mark(id) else return false
-  error = event.alignment.error() else 0
-  if before.alarm(id) != event.at { return false }
-  if (event.alignment.error() is not none) != before.has_signal(event.at, now) { return false }
-  if before.has_signal(event.at, now) and not before.is_off_by(id, error) { return false }
-  is_corrected =
-    not before.has_signal(event.at, now) or after.is_off_by(id, error - event.correction)
-  match event.kind {
-    :point(index) => {
-      point = table.points.get(index) else return false
-      distance = (table.points.get(index + 1)?.offset else table.cycle) - point.offset
-      mark == index
-        and after.next_mark(id) == index + 1
-        and event.correction
-          == max(min(error, point.max_stretch), max(-point.max_shorten, 1 - distance))
-        and after.alarm(id) == event.at + distance + event.correction
-        and is_corrected
-    }
-    :cycle_end => {
-      last = table.points[table.points.size - 1]
-      spare = max(0, last.max_shorten - (table.cycle - last.offset - 1))
-      mark == table.points.size
-        and event.correction == max(min(error, 0), -spare)
-        and after.begins_at(id, event.at + event.correction)
-        and is_corrected
-    }
-    :switch(next) => mark == table.points.size and after.begins_at(next, event.at)
-    :finish => mark == table.points.size
-  }
-}
-
 // The table has made all of the gap's correction that fits before its next mark.
 spec fn is_on_course(kernel: Kernel, first: Event, from: Size, now: Time) -> Bool {
   if first.table >= kernel.tables.size { return false }
@@ -577,11 +543,7 @@ spec fn is_on_course(kernel: Kernel, first: Event, from: Size, now: Time) -> Boo
   point = table.points.get(from) else return false
   due = kernel.alarm(first.table) else return false
   mark = kernel.next_mark(first.table) else return false
-  position = if mark == 0 {
-    table.cycle + table.points[0].offset
-  } else {
-    table.points.get(mark)?.offset else table.cycle
-  }
+  position = if mark == 0 { table.cycle + table.points[0].offset } else { table.offset_of(mark) }
 
   written = position - point.offset
   change = due - first.at - written
@@ -614,11 +576,11 @@ spec fn is_in_gap(kernel: Kernel, id: Size, first: Event, from: Size) -> Bool {
 spec fn written_wait(kernel: Kernel, id: Size, first: Event, from: Size) -> Int? {
   if id >= kernel.tables.size or first.table >= kernel.tables.size { return none }
   table = kernel.tables[first.table]
-  point = try table.points.get(from)
+  if from >= table.points.size { return none }
   if from + 1 == table.points.size and kernel.next_mark(id) == 0 {
-    table.cycle - point.offset + kernel.tables[id].points[0].offset
+    table.distance_after(from) + kernel.tables[id].points[0].offset
   } else if id == first.table and kernel.next_mark(id) == from + 1 {
-    (table.points.get(from + 1)?.offset else table.cycle) - point.offset
+    table.distance_after(from)
   } else {
     none
   }

@@ -20,7 +20,7 @@ import ./tables
 import ./ticks
 
 part kernel/state, kernel/starting, kernel/directing, kernel/following
-part kernel/polling, kernel/asking, kernel/terms
+part kernel/polling, kernel/asking, kernel/terms, kernel/polling_terms
 
 pub type Time = ticks.Time
 pub type Span = ticks.Span

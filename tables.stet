@@ -142,6 +142,24 @@ fn leg_after(cycle: Span, points: [Point], mark: Size) -> Leg {
   }
 }
 
+// The claims go by these four, which read the written points and never the legs.
+
+// The written offset of a mark.
+internal spec fn Table.offset_of(self, mark: Int) -> Int { @points.get(mark)?.offset else @cycle }
+
+// The written distance from a point to the next mark.
+internal spec fn Table.distance_after(self, point: Int) -> Int {
+  @offset_of(point + 1) - @offset_of(point)
+}
+
+internal spec fn Table.last_point(self) -> Point { @points[@points.size - 1] }
+
+// How much of the last point's `max_shorten` doesn't fit before the cycle's end, which has to stay
+// a tick after that point.
+internal spec fn Table.spare_shortening(self) -> Int {
+  max(0, @last_point().max_shorten - (@distance_after(@points.size - 1) - 1))
+}
+
 // Reaching the mark `error` ticks later would align the table, and no smaller change would.
 internal spec fn Table.is_nearest_error(
   self,
@@ -152,7 +170,7 @@ internal spec fn Table.is_nearest_error(
 ) -> Bool {
   opaque
 
-  position = @points.get(mark)?.offset else @cycle
+  position = @offset_of(mark)
   -@cycle < 2 * error <= @cycle and (origin + position - show_time - error).floor_mod(@cycle) == 0
 }
 

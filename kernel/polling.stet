@@ -14,56 +14,11 @@ pub fn Kernel.poll(edit self, now: Time) -> Event? {
 
   // It reports the earliest alarm if that's due, and otherwise does nothing.
   claim (result is not none) == (before.next_alarm() is some(due) and due <= now)
-  claim if result is some(event) {
-    event.table < @tables.size
-      and before.alarm(event.table) == event.at
-      and before.next_alarm() == event.at
-  } else {
-    identical(self, before)
-  }
+  claim if result is some(event) { before.is_earliest(event) } else { identical(self, before) }
 
-  // No table with a lower number had an event due at the same time.
-  claim if result is some(event) {
-    every id in 0..event.table { before.alarm(id) != event.at }
-  }
-
-  // The table takes one step. Outside an order, it hands over just when its cycle ends with another
-  // queued.
-  claim if result is some(event) {
-    mark = before.next_mark(event.table)
-    is_end = mark == @tables[event.table].points.size
-    successor = before.successor(event.table)
-    is_in_order = before.order_of(event.table) is not none
-    match event.kind {
-      :point(index) => not is_end
-        and mark == index
-        and @next_mark(event.table) == index + 1
-        and @successor(event.table) == successor
-      :cycle_end => is_end and successor is none and @next_mark(event.table) == 0
-      :switch(next) => is_end
-        and @begins_at(next, event.at)
-        and if is_in_order {
-          next == event.table or @roster.states[event.table] is :waiting(_)
-        } else {
-          successor == next and @roster.states[event.table] is :stopped
-        }
-      :finish => is_end and is_in_order
-    }
-  }
-
-  claim if result is some(event) {
-    every id in 0..@tables.size {
-      if event.kind is :finish and before.order_of(id) == before.order_of(event.table) {
-        @roster.states[id] is :stopped
-      } else {
-        id == event.table
-          or event.kind == :switch(id)
-          or @roster.states[id] == before.roster.states[id]
-      }
-    }
-  }
-
-  // Its order moves on with it, and no other does.
+  // The event's table takes one step, and its order moves on with it. Nothing else moves.
+  claim if result is some(event) { @takes_step(before, event, now) }
+  claim if result is some(event) { @leaves_other_tables(before, event) }
   claim if result is some(event) {
     every order in 0..@orders.size {
       if before.order_of(event.table) == order {
@@ -72,48 +27,6 @@ pub fn Kernel.poll(edit self, now: Time) -> Event? {
         @cursor(order) == before.cursor(order)
       }
     }
-  }
-
-  // A correction goes toward the nearer alignment and never past it. Without a signal it's 0.
-  claim if result is some(event) {
-    error = event.alignment.error() else 0
-    before.is_accurate(event.table, event.at, now, event.alignment)
-      and min(0, error) <= event.correction <= max(0, error)
-  }
-
-  // A point takes up as much of the error as its limits allow, and leaves a tick before the next
-  // mark.
-  claim if result is some(event) and event.kind is :point(index) {
-    table = @tables[event.table]
-    point = table.points[index]
-    distance = (table.points.get(index + 1)?.offset else table.cycle) - point.offset
-    error = event.alignment.error() else 0
-    event.correction == max(min(error, point.max_stretch), max(-point.max_shorten, 1 - distance))
-      and @alarm(event.table) == event.at + distance + event.correction
-  }
-
-  // The end of a cycle never stretches. It shortens by as much of the last gap's limit as didn't
-  // fit before the end.
-  claim if result is some(event) and event.kind is :cycle_end {
-    table = @tables[event.table]
-    last = table.points[table.points.size - 1]
-    spare = max(0, last.max_shorten - (table.cycle - last.offset - 1))
-    error = event.alignment.error() else 0
-    event.correction == max(min(error, 0), -spare)
-      and @begins_at(event.table, event.at + event.correction)
-  }
-
-  // The next alarm can be retimed within the limits of the gap that it's in.
-  claim if result is some(event) { @leaves_window(before, event) }
-
-  // A switch or a finish changes no wait, so it reports no correction.
-  claim if result is some(event) and event.kind is :switch(_) | :finish { event.correction == 0 }
-
-  // The error shrinks by just the correction that was reported, so none is made twice or lost.
-  claim if result is some(event)
-      and event.kind is :point(_) | :cycle_end
-      and event.alignment.error() is some(error) {
-    @is_off_by(event.table, error - event.correction)
   }
 
   // Time never runs backward, and a controller that keeps polling catches up.
@@ -212,9 +125,4 @@ fn Kernel.end_cycle_in_order(edit self, id: TableId, order: OrderId) -> EventKin
   @roster.hand_over(@tables, id, next)
   @cursors[order] = following
   :switch(next)
-}
-
-// The table's next event is the end of its cycle, at a time that the clock can read.
-spec fn Kernel.is_ending_cycle(self, id: Int) -> Bool {
-  @run_of(id) is some(run) and run.mark == @tables[id].points.size and run.due <= ticks.max_time
 }

@@ -26,7 +26,7 @@ internal spec fn Kernel.slip(self, order: Int) -> Int? {
   run = try @run_of(id)
   reading = try @signal.latest
   table = @tables[id]
-  position = table.points.get(run.mark)?.offset else table.cycle
+  position = table.offset_of(run.mark)
   cursor.origin + cursor.cycle * table.cycle + position - (reading.show + run.due - reading.local)
 }
 
@@ -46,61 +46,24 @@ spec fn Kernel.changes_only(self, order: Int, before: Kernel) -> Bool {
   }) and every other in 0..@orders.size { other == order or @cursor(other) == before.cursor(other) }
 }
 
-// An order moves on by one cycle at each end of a cycle, and leaves a scene just at the end of its
-// last. The next scene is planned for when that cycle was planned to end.
-internal spec fn Kernel.moves_order_on(self, order: Int, before: Kernel, event: Event) -> Bool {
-  was = before.cursor(order) else return false
-  scenes = @orders[order].scenes
-  is_last = was.is_cued or was.cycle + 1 == scenes[was.scene].cycles
-  match event.kind {
-    :point(_) => @cursor(order) == was
-    :cycle_end => not is_last and @cursor(order) == Cursor { ..was, cycle: was.cycle + 1 }
-    :switch(id) => is_last
-      and @cursor(order) is some(next)
-      and next.scene == was.scene + 1
-      and scenes[next.scene].table == id
-      and next.cycle == 0
-      and not next.is_cued
-      and next.origin == was.origin + (was.cycle + 1) * @tables[event.table].cycle
-    :finish => is_last and was.scene + 1 == scenes.size and @cursor(order) is none
-  }
-}
-
 // The table's next event is the first point of a cycle that begins at this time.
 internal spec fn Kernel.begins_at(self, id: Int, at: Int) -> Bool {
   @run_of(id) is some(run) and run.mark == 0 and run.due == at + @tables[id].points[0].offset
 }
 
+// The table's next event is the end of its cycle, at a time that the clock can read.
+spec fn Kernel.is_ending_cycle(self, id: Int) -> Bool {
+  @run_of(id) is some(run) and run.mark == @tables[id].points.size and run.due <= ticks.max_time
+}
+
 // Like `begins_at`, for a wait that can be retimed just as far as the last point's limits allow.
 spec fn Kernel.starts_at(self, id: Int, at: Int) -> Bool {
   points = @tables[id].points
-  last = points[points.size - 1]
+  last = @tables[id].last_point()
   @begins_at(id, at)
     and @wait(id) is some(:in_gap(window))
     and window.earliest == max(0, at + points[0].offset - last.max_shorten)
     and window.latest == min(at + points[0].offset + last.max_stretch, ticks.max_time)
-}
-
-// A point's limits give the next alarm its window, which leaves a tick after the point. The end of
-// a cycle passes its own window on, with the part of the limit that didn't fit before it.
-internal spec fn Kernel.leaves_window(self, before: Kernel, event: Event) -> Bool {
-  if event.kind is :finish { return true }
-  table = @tables[event.table]
-  id = if event.kind is :switch(next) { next } else { event.table }
-  some(:in_gap(window)) = @wait(id) else return false
-  if event.kind is :point(index) {
-    point = table.points[index]
-    distance = (table.points.get(index + 1)?.offset else table.cycle) - point.offset
-    return window.earliest == event.at + max(1, distance - point.max_shorten)
-      and window.latest == min(event.at + distance + point.max_stretch, ticks.max_time)
-  }
-
-  some(:in_gap(was)) = before.wait(event.table) else return false
-  last = table.points[table.points.size - 1]
-  spare = max(0, last.max_shorten - (table.cycle - last.offset - 1))
-  wait = @tables[id].points[0].offset
-  window.earliest == max(event.at, was.earliest + wait - spare)
-    and window.latest == min(was.latest + wait, ticks.max_time)
 }
 
 // The table has the same next mark and alarm as it had before, and is retimed in the same way.
@@ -108,18 +71,6 @@ internal spec fn Kernel.keeps_place(self, id: Int, before: Kernel) -> Bool {
   @next_mark(id) == before.next_mark(id)
     and @run_of(id)?.due == before.run_of(id)?.due
     and @wait(id) == before.wait(id)
-}
-
-// At least as many as the events that polling could still report by `now`. A table has at most two
-// in a tick: the end of a cycle, and then its first point.
-internal spec fn Kernel.backlog(self, now: Time) -> Int {
-  claim result >= 0
-
-  @roster.states.sum(state => match state {
-    :stopped | :waiting(_) => 0
-    :queued(_) => 2 * now + 1
-    :running(run) => max(0, 2 * (now - run.due) + if run.mark == 0 { 1 } else { 2 })
-  })
 }
 
 // There's a reading that hadn't expired at `at`, and that a call which is given `now` may use.
