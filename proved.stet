@@ -5,6 +5,7 @@ import ./orders { Cursor }
 import ./showtime { Event, Kernel, Order, OrderId, Point, Span, Table, TableId, Time }
 import ./ticks { max_time }
 
+// The calls that can change a kernel.
 pub type Call =
   | poll(Time)
   | sync(Time, Time)
@@ -16,6 +17,16 @@ pub type Call =
   | join(OrderId, Time)
   | cue(OrderId)
   | retime(TableId, Time)
+
+// The calls that only read one.
+pub type Question =
+  | alarm(TableId)
+  | next_alarm
+  | aligned_start(TableId, Time)
+  | status(TableId, Time)
+  | is_in_step(TableId, Time)
+  | place(OrderId, Time)
+  | tasks(Event)
 
 // Any table is either made or refused, however many points it has.
 pub fn make_table(cycle: Span, points: [Point], tolerance: Span, origin: Time) -> Table {
@@ -64,7 +75,7 @@ pub fn perform(edit kernel: Kernel, call: Call) -> Event? {
   claim identical(kernel.tables, before.tables) and identical(kernel.orders, before.orders)
   claim kernel.signal_timeout() == before.signal_timeout()
   claim call is :sync(_, _) | :drop_signal or kernel.reading() == before.reading()
-  claim if result is some(event) { call is :poll(_) and event.table < kernel.tables.size }
+  claim if result is some(event) { call is :poll(_) and is_valid_event(kernel, event) }
 
   // A running table is left alone by any call that doesn't stop it or report its event, except that
   // retiming it moves its alarm within its window.
@@ -113,45 +124,31 @@ pub fn perform(edit kernel: Kernel, call: Call) -> Event? {
   none
 }
 
-// Asks everything that can be asked about a table, and for the tasks of the next event.
-pub fn ask(edit kernel: Kernel, id: TableId, now: Time) {
-  require id < kernel.tables.size
+// Asks a question, which changes nothing. An event can be kept, and asked for its tasks whatever
+// has become of its table since.
+pub fn ask(kernel: Kernel, question: Question) {
+  require match question {
+    :next_alarm => true
+    :alarm(id) | :aligned_start(id, _) | :status(id, _) | :is_in_step(id, _) =>
+      id < kernel.tables.size
+    :place(order, _) => order < kernel.orders.size
+    :tasks(event) => is_valid_event(kernel, event)
+  }
 
   claim never panics
   claim terminates
   claim never allocates
   claim never frees
 
-  _ = kernel.alarm(id)
-  _ = kernel.next_alarm()
-  _ = kernel.aligned_start(id, now)
-  _ = kernel.status(id, now)
-  _ = kernel.is_in_step(id, now)
-  if kernel.poll(now) is some(event) { _ = kernel.tasks(event) }
-}
-
-pub fn ask_for_place(kernel: Kernel, order: OrderId, now: Time) {
-  require order < kernel.orders.size
-
-  claim never panics
-  claim terminates
-  claim never allocates
-  claim never frees
-
-  _ = kernel.place(order, now)
-}
-
-// An event can be kept, and asked for its tasks whatever has become of its table since.
-pub fn ask_for_tasks(kernel: Kernel, event: Event) {
-  require event.table < kernel.tables.size
-  require if event.kind is :point(index) { index < kernel.tables[event.table].points.size }
-
-  claim never panics
-  claim terminates
-  claim never allocates
-  claim never frees
-
-  _ = kernel.tasks(event)
+  match question {
+    :alarm(id) => _ = kernel.alarm(id)
+    :next_alarm => _ = kernel.next_alarm()
+    :aligned_start(id, now) => _ = kernel.aligned_start(id, now)
+    :status(id, now) => _ = kernel.status(id, now)
+    :is_in_step(id, now) => _ = kernel.is_in_step(id, now)
+    :place(order, now) => _ = kernel.place(order, now)
+    :tasks(event) => _ = kernel.tasks(event)
+  }
 }
 
 // The loop that a controller runs when it wakes. However late that is, and whatever the signal
@@ -516,6 +513,12 @@ pub fn poll_beside_slip(edit kernel: Kernel, order: OrderId, now: Time) -> Event
   // The plan is a whole number of cycles from the scene's origin, so no slip means no error.
   prove if kernel.slip(order) == 0 { kernel.is_off_by(id, 0) }
   kernel.poll(now)
+}
+
+// Whether the kernel has the event's table, and its point if it names one.
+fn is_valid_event(kernel: Kernel, event: Event) -> Bool {
+  table = kernel.tables.get(event.table) else return false
+  if event.kind is :point(index) { index < table.points.size } else { true }
 }
 
 // Whether the call is a `stop` of this running table, or of another in the order that it's playing.
