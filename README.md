@@ -1,7 +1,12 @@
 # showtime
-A Stet package that activates tasks from repeating schedule tables, and stretches or shortens the gaps between their points to follow an outside clock. It's for controllers, such as a puppet theater's, whose own clocks drift from the show's time signal.
+This Stet package activates tasks from repeating schedule tables, and stretches or shortens the gaps between their points to follow an outside clock. It's for controllers, such as a puppet theater's, whose own clocks drift from the show's time signal. If the signal disappears, the tables keep running.
 
-The kernel reads no clock and sets no timer. You tell it the time, and it tells you what's due and when to wake next. Add it with `stet add PATH/TO/THIS/FOLDER theater/showtime`.
+The kernel reads no clock and sets no timer. You tell it the time, and it tells you what's due and when to wake next.
+
+## Playing a table
+A *table* repeats a *cycle* of *points*, each of which activates tasks. A point's *limits* say how far the *gap* after it may be shortened or stretched. A table is *aligned* when its cycles begin a whole number of cycles from its origin in show time. Its *error* is how early it is for the nearer alignment, which is negative if it's late.
+
+In your own project, run `stet add PATH/TO/THIS/FOLDER theater/showtime`, save this as example.stet, and run `stet run example.stet`. The table starts 30 ticks late, and catches up in two gaps.
 
 ```stet
 import theater/showtime { Kernel, Point, Table }
@@ -37,10 +42,10 @@ fn main() {
 970: task 1, in_step(0), gap 0
 1470: task 2, in_step(0), gap 0
 ```
-demo/main.stet adds a drifting clock, a lost signal and a switch of tables. To run it, use `stet build demo/main.stet -o tmp/demo && tmp/demo`.
+demo/main.stet adds a drifting clock, a lost signal and a switch of tables. Run it from this folder with `stet run demo/main.stet`.
 
 ## Retiming
-A wait is corrected as it begins, so a long one takes on all of the clock's drift. To take that up too, call `retime` for each table after each reading. Do it before you poll and ask for the next alarm, since it can bring an alarm forward to now.
+A wait is corrected as it begins, so a long one takes on all of the clock's drift. To take that up too, call `retime` once for each table after each reading. Do that before you poll and ask for the next alarm, since it can bring an alarm forward to now.
 
 ```stet
 import theater/showtime { Kernel, Point, Table }
@@ -78,17 +83,13 @@ fn main() {
 598000: moved -150
 599701: task 1, in_step(0)
 ```
-- **Retiming keeps to a gap's limits.** They cover its correction and all of its retimings together, even across a cycle's end or a switch, so give a long gap limits that cover its drift. Later gaps take whatever is left.
-- **The wait after a start has the limits of the starting table's last point,** whose gap leads to the first point in every later cycle. All of its retimings count together, from where the start put the alarm. Within those limits, the point may come before the time that the table was started for.
-- **Retiming goes toward the nearer alignment,** as corrections do, even after `start_order`. An order that drifts by half a cycle can settle a whole cycle from its plan. So if an order has to follow the show through a long wait before it begins, `join` it.
-- **A join's wait goes by the slip instead.** From a join until the first point after it is polled, one call moves the alarm toward the plan by the order's slip, or by half the table's cycle, rounded down, if that's less. No gap's limits apply. Retime once for each reading there, since each call can move it again. Then one wild reading does little harm, and good ones undo it if they come before the point.
+Retiming takes up the error that `status` gives, but never moves an alarm to before `now`. How far it can go depends on the wait:
+- **In a gap,** the limits cover its correction and all of its retimings together, even across a cycle's end or a switch. Later gaps take whatever is left.
+- **After a start,** the wait has the limits of the starting table's last point, counted from where the start put the alarm.
+- **In a join's wait,** which lasts until the first point after the join is polled, no limits apply. Each call moves the alarm toward the order's plan by its slip, or by half the table's cycle if that's less.
 
-Take care with the wait after a switch:
-- **It has the limits of the old table's last point,** which may not cover the drift of a long wait. To give it limits of its own, put a point with no tasks at the new table's offset 0.
-- **Polling doesn't shorten it.** So a late run of one-cycle scenes, whose only point is on the cycle's last tick, catches up only by retiming. Retime after each reading, as above, or retime the new table as you poll each `switch`.
-
-## Running orders
-An order plays a list of scenes, each of which is a table and a number of cycles, and then finishes. Its *plan* has each cycle begin at the order's beginning in show time, plus the written lengths of all the cycles before it. A scene aligns with its planned beginning in place of its table's origin.
+## Playing an order
+An *order* plays a list of *scenes*, each of which is a table and a number of cycles, and then finishes. Its *plan* has each cycle begin at the order's beginning in show time, plus the written lengths of all the cycles before it. A scene aligns with its planned beginning in place of its table's origin. The order's *slip* is how early its pending alarm is against the plan, and isn't taken around the cycle.
 
 ```stet
 import theater/showtime { Kernel, Order, Point, Scene, Table }
@@ -126,107 +127,77 @@ fn main() {
 ```
 While an order plays, one of its tables is running and the others are queued, even those whose scenes are over. Nothing can be queued after any of them, and stopping any of them stops the whole order, with no event. Other tables and orders can run beside it.
 
-There are four limits:
-- **A scene that's out by whole cycles counts as in step,** since it's corrected and judged by the nearer alignment around its cycle. Only its slip shows that, so ask `place`.
-- **A wild reading in a join's wait can leave the order a whole cycle out,** if it isn't undone before the first point. Only the order's slip shows that.
-- **Joining knows nothing of earlier cues.** It goes by the plan as written, so a controller that joins after a cue has cut a scene is behind those that were cued.
-- **A cue near a cycle's end can reach two controllers in different cycles.** They're then a cycle apart for good, and both have a slip of 0. To be safe, agree on a scene and a cycle that's still to come, and have each controller cue when its `place` first gives those. Ask after each event, since a controller that wakes late can poll through a whole cycle.
-
 ## Calls
 | Call | What it does |
 |-|-|
-| `Table.new(cycle, points, tolerance, origin)` | Checks a table. It's aligned when its cycles begin a whole number of cycles from `origin` in show time, and in step within `tolerance` of that. Both are 0 if left out, and so are a point's limits. |
-| `Kernel.new(tables, signal_timeout)` | Makes a kernel with every table stopped. A reading is used until it's older than the timeout, but not while it's dated more than the timeout ahead. |
-| `Kernel.with_orders(tables, orders, signal_timeout)` | The same, with orders. It's refused if one has no scenes, names a missing table, has a count below 1, or would end after 4 × 10^18. |
+| `Table.new(cycle, points, tolerance, origin)` | Makes a table, which is *in step* when its error is within `tolerance`. The tolerance, the origin and a point's limits are 0 if left out. It's refused if it has no points, they're out of order or outside the cycle, or a gap could be shortened to nothing. |
+| `Kernel.new(tables, signal_timeout)` | Makes a kernel with every table stopped. |
+| `Kernel.with_orders(tables, orders, signal_timeout)` | Makes one that has orders too. It's refused if an order has no scenes, names a missing table, has a count below 1, or would end after 4 × 10^18. |
+| `sync(local, show)`, `drop_signal()` | Records a reading of the show's clock, or forgets it. A reading is *usable* unless it's older than the timeout, or dated more than the timeout after a call's `now`. |
 | `start(id, at)`, `stop(id)` | Begins a stopped table's first cycle at a local time, or stops a table at once. |
-| `aligned_start(id, now)` | The next time at which a table could start by itself already in step, or none without a signal. |
-| `queue(next, after)` | Has `next` take over when the current cycle of `after` ends. |
-| `start_order(order, at)` | Begins an order's first scene at a local time, with or without a signal. All of its tables have to be stopped. |
-| `join(order, now)` | Starts an order, already aligned, at the first cycle whose planned beginning isn't before show time now. It needs a signal too. |
+| `aligned_start(id, now)` | Gives the next time at which a table could start by itself with no error, or none without a usable reading. |
+| `queue(next, after)` | Has `next` take over when the current cycle of `after` ends. That's a *switch*, as a change of scene is. |
+| `start_order(order, at)` | Begins an order's first scene at a local time, with or without a signal. |
+| `join(order, now)` | Starts an order on its plan, at the first cycle whose planned beginning isn't before show time now. It needs a usable reading. |
 | `cue(order)` | Makes the current cycle the last of its scene. Later scenes move up in the plan, until the order finishes or is stopped. |
-| `place(order, now)` | A playing order's `scene` and `cycle`, counted from 0. With a signal it has the `slip`: how early its pending alarm is against the plan, not taken around the cycle. |
-| `sync(local, show)`, `drop_signal()` | Records a reading of the show's clock, or forgets it. |
-| `retime(id, now)` | Moves a table's pending alarm to take up the error that `status` gives, and answers with how much later that made it, which is negative for earlier. In a join's wait it takes up the slip instead, by at most half a cycle. It stops short at `now`, at 4 × 10^18 and at the limits of the gap, or after a start those of the last point. It answers 0 if the table isn't running, there's no usable signal, or the alarm is at or before `now` or after 4 × 10^18. |
-| `alarm(id)`, `next_alarm()` | A table's one pending alarm, or the earliest of them all. Ask again after `poll`, `retime`, `start`, `start_order`, `join` or `stop`. |
-| `poll(now)` | The next event that's due: a `point`, a `cycle_end`, a `switch` or an order's `finish`. It has the table's `alignment`, and the `correction` to the wait that follows. You may make any other call between polls. |
-| `tasks(event)` | The tasks that an event activates. |
-| `status(id, now)`, `is_in_step(id, now)` | Whether a table is stopped, queued or running, and how it compares with show time, going by its pending alarm and how overdue that is. |
+| `place(order, now)` | Gives a playing order's `scene` and `cycle`, counted from 0, and its `slip` if there's a usable reading. |
+| `retime(id, now)` | Moves a table's pending alarm, and answers with how much later that made it. |
+| `alarm(id)`, `next_alarm()` | Gives a table's one pending alarm, or the earliest of them all. Ask again after `poll`, `retime`, `start`, `start_order`, `join` or `stop`. |
+| `poll(now)` | Gives the next event that's due: a `point`, a `cycle_end`, a `switch` or an order's `finish`. It has the time `at` which it was due, the table's `alignment`, and the `correction` to the wait that follows. You may make any other call between polls. |
+| `tasks(event)` | Gives the tasks that an event activates. Only a point has any. |
+| `status(id, now)`, `is_in_step(id, now)` | Says whether a table is stopped, queued or running, and how it compares with show time, going by its pending alarm and how overdue that is. |
 
-A controller that wakes late should poll until there's no event before it calls `queue` or `cue`. Otherwise the switch can come at a cycle's end that's already past, and the new table's missed points all play at once. A cue at an agreed place is the exception: make it as soon as `place` gives that, even between polls.
+NOTES.md has the finer rules, such as when each command is refused.
 
-A call that's given `now` doesn't use a reading whose local time is more than the timeout after `now`, and answers as it does without a signal. One that's exactly the timeout ahead is used. The reading isn't forgotten, so it counts once the clock comes that near. `poll` goes by its `now` for this, so a controller that wakes late, takes a reading and then polls has all of its missed events corrected.
+## Limits that can spoil a show
+**Long waits**
+- **A gap can't take up more drift than its limits allow,** however often it's retimed. Give a long gap limits that cover its drift.
+- **Retiming can play a table before the time that it was started for,** by as much as its last point's `max_shorten`. If that mustn't happen, don't retime it until its first point.
+- **The wait after a switch has the limits of the old table's last point,** which may not cover a long wait's drift. To give it limits of its own, put a point with no tasks at the new table's offset 0.
+- **Polling doesn't shorten the wait after a switch.** So a late run of one-cycle scenes, whose only point is on the cycle's last tick, catches up only by retiming. Retime after each reading, or retime the new table as you poll each `switch`.
 
-An error is positive when the table is early. When a table's alarm is before `now`, `status` weighs two errors: the alarm's own, and that less the ticks by which it's overdue, which isn't taken around the cycle. It reports the one that's farther from 0, or the alarm's own if they tie. So a stalled controller goes out of step, as one that merely wakes late can if it asks before it polls. An event's `alignment` leaves out how late it was polled.
+**Orders that leave their plan**
+- **A scene that's out by whole cycles counts as in step.** A bad reading or an outage can leave it so, since it corrects toward the nearer alignment even when that's away from the plan. Only its slip shows that, so ask `place`. Stopping the order and joining it again puts it back on its written plan.
+- **The wait after `start_order` is retimed toward the nearer alignment too,** so half a cycle of drift can leave the order a whole cycle out. If an order has to follow the show through a long wait before it begins, `join` it.
+- **A wild reading in a join's wait can leave the order a whole cycle out,** if it isn't undone before the first point. So can half a cycle or more of other slip that's left then. Again, only the slip shows it. Retime just once for each reading, so that a wild one costs at most half a cycle, which good ones can undo.
 
-Both clocks count the same ticks, of a length that you choose, from 0 to 4 × 10^18, so widen a hardware counter that wraps. A cycle can be up to 10^17 ticks. A time outside its range, or an id that the kernel doesn't have, is the caller's bug and panics. NOTES.md has the finer rules.
+**Cues**
+- **Joining knows nothing of earlier cues,** so a controller that joins after a cue has cut a scene is behind those that were cued. Give it an order with the counts that were really played.
+- **A cue near a cycle's end can reach two controllers in different cycles.** They're then a cycle apart for good, and both have a slip of 0. Agree on a scene and a cycle that's still to come, and have each controller cue when its `place` first gives those. Ask after each event, since a controller that wakes late can poll through a whole cycle.
+
+**Waking late**
+- **A late poll reports every event that was missed,** and so does a start in the past. The motors get them all at once, unless you drop events by their `at`.
+- **A late `queue` or `cue` can switch at a cycle's end that's already past,** and the new table's missed points then all play at once. So poll until there's no event first. A cue at an agreed place is the exception, and should be made as soon as `place` gives that.
+- **An event's `alignment` leaves out how late it was polled,** so one from an outage can be in step once the signal has returned. Only `status` and `is_in_step` show a delay, and only until the event is polled. Ask them before you poll to detect a stall, and afterward to ignore one.
+
+**Clocks**
+- **The latest call of `sync` wins,** even if its reading is wrong, has expired or is too far ahead. Don't pass on a reading that you doubt.
+- **Both clocks count the same ticks, from 0 to 4 × 10^18,** and a cycle can be up to 10^17 of them. You choose their length. Widen a hardware counter that wraps. An alarm can fall after the last time, and then can't be polled.
+- **An invalid argument panics.** That's a time or a length outside its range, a negative timeout, or a table, an order or an event's point that the kernel doesn't have.
 
 ## What's proved
-**Points and gaps**
-- A table or an order that's started reaches its first point at that point's offset, unless it's retimed. However often it is, the point stays within the limits of that table's last point.
-- No point is skipped, repeated or played out of order, whatever calls come in between. That holds until the table or its order is stopped, or the order finishes.
-- The gap from one point to the next is within its limits and at least a tick long, however often it's retimed. A gap across a switch has the limits of the old table's last point.
-- A point activates just the tasks that it lists. The end of a cycle, a switch and a finish activate none.
-- A table that's queued by `queue` begins at the very time that the current cycle ends, unless it's replaced or one of the two is stopped.
+`stet prove` proves these for every input, whatever calls come in between.
+- **Points.** No point is skipped, repeated or played out of order, until its table or order is stopped or finishes. Each activates just the tasks that it lists.
+- **Gaps.** Every gap stays within its limits and at least a tick long, however often it's retimed. A started table's first point comes at its offset, or within the last point's limits of that if it's retimed.
+- **Corrections.** A correction goes toward the nearer alignment and never past it, and the error shrinks by just what's reported. A gap takes as much of the error as its limits allow, if it has no switch or retiming in it and one reading is usable throughout. A table that starts when `aligned_start` says has no error.
+- **Switches.** A queued table, or the next scene, begins at the very time that the current cycle ends, unless it's replaced or stopped first.
+- **Orders.** Unless it's stopped, an order plays each scene for exactly its cycles, less any that a join skips or a cue cuts, and then finishes. It holds its tables as described above, and `place` gives its scene, cycle and slip exactly. A join begins at the cycle described above, with a slip of 0. A poll changes the slip only by the correction that it reports, and a cue never does. An order with no slip is never corrected, and none of its events is out of step.
+- **Retiming.** It moves just that table's alarm, by exactly its answer, and never past the alignment or the plan that it's making for. It goes as far as the section on retiming says, except that it stops at 4 × 10^18, and a tick after the point that began the gap. That's for a `now` that isn't before the table's last event.
+- **The signal.** Without a usable reading, tables run on, and nothing is corrected, retimed, joined or called in step. With one, a table is called in step exactly when its error is within the tolerance. Being overdue can put it out of step, but never in step.
+- **Alarms.** A running table has one alarm, which only its own event, a retiming or a stop changes. `poll` reports the earliest, exactly when it's due, and polling until there's no event always ends.
+- **Refusals.** A table, an order or a command is refused exactly as this page and NOTES.md say, with a reason that's true, and a refused command changes nothing.
+- **Resources.** Given valid arguments, making a table or a kernel and every call on a kernel return, with no panic or overflow. No call uses the heap once the kernel is made, though that isn't checked again in an importer's build or in JavaScript.
 
-**Orders**
-- Unless the order is stopped, each scene plays exactly its cycles, less any that a join skips or a cue cuts. A cue makes the current cycle the scene's last.
-- The next scene begins at the very time that one ends, from its first cycle. After the last there's a finish, and all of the order's tables are stopped.
-- A started order's first scene is planned for the order's beginning. Each later scene is planned to follow straight on from the cycles that were played, at their written lengths. A scene aligns with its planned beginning.
-- `place` gives the current scene and cycle exactly while the order plays, and the slip whenever there's also a usable reading.
-- A poll changes an order's slip only by the correction that it reports for that order. A switch or a cue never changes it.
-- While an order's slip is 0, it gets no correction, and none of its events is out of step.
-- A join begins at the first cycle of the written plan that isn't past, no earlier than `now`, and with a slip of 0.
-- A playing order holds all of its tables, and just one of them is running. Stopping any of them stops them all.
-- Starting, joining, cueing or stopping an order moves no other order, and no table outside it.
-
-**Corrections**
-- A correction goes toward the nearer alignment, and never past it. The wait that follows changes, and the error shrinks, by just the amount that was reported. A switch or a finish changes no wait, and reports 0.
-- A gap takes as much of the error as its limits allow, even across a cycle's end. That's for a gap with no switch or retiming in it, and one reading that's usable throughout.
-- A table that starts by itself when `aligned_start` says has no error.
-
-**Retiming**
-- The alarm moves by exactly the answer. It isn't moved to a time before `now` or after 4 × 10^18.
-- From a join until its first point is polled, whatever calls come in between, it never moves the order away from its plan or past it. A call takes up the whole slip, unless it first reaches `now`, 4 × 10^18 or half a cycle, which it never exceeds.
-- In every other wait, it goes toward the nearer alignment and never past it, and the error shrinks by the answer.
-- In those waits it takes up the whole error, unless it first reaches `now`, 4 × 10^18, the gap's limits, or the tick after the point that began the gap. That's for a `now` that isn't before the table's last event. The wait after a start has the limits of its table's last point.
-- No other alarm moves, and no table gains or loses a point or a switch.
-- It answers 0 and changes nothing in each case that the table of calls lists.
-- An order's slip falls by the answer, and no order's plan, scene or cycle changes.
-
-**The signal, and what's reported**
-- The latest reading is *usable* unless it's been dropped, is older than the timeout, or is dated more than the timeout after the call's `now`. No call changes the timeout, and only `sync` and `drop_signal` change the reading.
-- Without a usable reading, tables run on with no corrections, and none is reported in step. `aligned_start` gives none, `join` is refused, `place` gives no slip, and `retime` moves nothing.
-- With one, an event, `status` and `is_in_step` say that a running table is in step exactly when its error is within the tolerance.
-- An event goes by the reading that's held when it's polled, and by how old that was when the event was due. So an event from an outage can be reported in step, if it's only polled after the signal has returned.
-- `status` reports the alarm's own error. If the alarm is overdue, and playing it at `now` would be farther out, it reports that instead. So being overdue can put a table out of step, but never in step.
-- `status` says `stopped`, `queued` or `running` exactly when the table is.
-
-**Alarms**
-- A running table has one alarm. It changes only when the table's own event is polled, the table is retimed, or the table or its order is stopped.
-- `poll` reports the earliest alarm, exactly when it's due. A tie goes to the table with the lowest id.
-- `poll` never sets an alarm earlier than the event that it reports. Polling until there's no event always ends, with nothing left overdue.
-
-**Refusals and resources**
-- A table is refused exactly when it has no points, they're out of order or outside its cycle, or a gap could be shortened to nothing. An order is refused exactly as the table of calls says.
-- `start`, `queue`, `start_order` and `join` are refused exactly as NOTES.md says, and `cue` exactly when the order isn't playing. A refused call changes nothing, and every refusal gives a reason that's true.
-- Given valid arguments, `Table.new`, `Kernel.new`, `Kernel.with_orders` and every call on a kernel return, with no panic, and no sum overflows. No call on a kernel uses the heap.
-
-## Where the proofs stop
-- They're about the times that events are due, and about show time as the latest reading gives it. Whether that reading is right, and how promptly events are polled, is up to the controller. Only `status` and `is_in_step` show a delay, and only until the event is polled.
-- A new reading can change any error or slip, so a rule that compares two of them goes by the same reading.
-- They don't say that an order gets back to its plan. Outside a join's wait it goes toward the nearer alignment, so a bad reading or an outage can leave it a whole cycle out, and still in step. So can half a cycle or more of slip that's left when a join's first point is polled.
-- Valid arguments are checked at run time, with a panic: ids, times and spans in range, a timeout that isn't negative, and an event whose table and point exist for `tasks`.
-- An alarm can fall after the last time that the clock can read, and then can't be polled.
-- The heap isn't checked again in an importer's build or in JavaScript. Making a table or a kernel does allocate.
-- The rules about several calls, and those about panics and the heap, are in proved.stet. They cover the calls that it makes, so a new call has to be added there.
+The proofs are about the times that events are due, and about show time as the latest reading gives it. They can't say that a reading is right, that events are polled promptly, or that an order gets back to its plan.
 
 ## What's only tested
-- That a table with a drifting clock locks on and stays in step, which needs limits and a tolerance that cover the drift over a gap. With retiming, the tolerance only has to cover the drift between readings.
-- That an order which is joined an hour early, and retimed once for each reading, plays on its plan after an outage and wild readings. That needs enough good readings before its first point.
-- The ways around the limits of a cue, and of the wait after a switch.
-- That `poll` and `retime` stay quick with 100,000 tables, and `poll` with 200,000 scenes, and that a count of 10^15 slows nothing down. No limit on a call's time is proved.
-- What's 0 if it's left out, how large a time or a cycle can be, the wording of refusals, which fault is named when a table or a kernel's orders have several, and the demo.
-- The whole kernel is also compared with a tick-by-tick model, over random tables, orders, commands, readings and stalls, with and without retiming.
+`stet test` checks these on examples and on random inputs.
+- A table with a drifting clock locks on and stays in step, if its limits and tolerance cover the drift over a gap. With retiming, the tolerance only has to cover the drift between readings.
+- An order that's joined an hour early plays on its plan after an outage and wild readings, if enough good readings come before its first point.
+- The ways around the limits of cues, of the wait after a switch and of an order that's a cycle out work as described.
+- `poll` and `retime` stay quick with 100,000 tables, `poll` with 200,000 scenes, and orders with a count of 10^15. No limit on a call's time is proved.
+- The whole kernel agrees with a tick-by-tick model, over random tables, orders, commands, readings and stalls.
+- The defaults, the ranges of times and cycles, the wording of refusals, which of several faults is named, and the demo are only tested too.
 
 ## Speed
-`poll` and `retime` take time in proportion to the logarithm of the number of tables, and `sync`, `cue` and `place` take constant time. Starting, joining, stopping or finishing an order also takes time in proportion to its number of scenes, whatever their counts. On one core of a Xeon server, bench/main.stet measures about 20 ns an event for one table, 30 to 50 ns for 64 tables or for a million points, and 200 to 300 ns for 10,000 tables. A retiming takes no longer than an event.
+`poll` and `retime` take time in proportion to the logarithm of the number of tables, and `sync`, `cue` and `place` take constant time. Starting, joining, stopping or finishing an order also takes time in proportion to its number of scenes. On one core of a Xeon server, bench/main.stet measures about 20 ns an event for one table, 30 to 50 ns for 64 tables or for a million points, and 200 to 300 ns for 10,000 tables. A retiming takes no longer than an event.

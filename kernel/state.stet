@@ -117,16 +117,12 @@ fn Kernel.assemble(
 ) -> Kernel {
   proved require every order in orders { order.is_playable(tables) }
 
-  count = tables.size
+  roster = Roster.new(tables.size)
   cursors: List<Cursor?> = List.filled(orders.size, none)
-  Kernel {
-    tables,
-    orders,
-    roster: Roster.new(count),
-    cursors,
-    signal: Signal { timeout: signal_timeout },
-  }
+  Kernel { tables, orders, roster, cursors, signal: Signal { timeout: signal_timeout } }
 }
+
+// The helpers below are shared by the other parts.
 
 fn Kernel.current_cursor(self, order: OrderId) -> Cursor {
   proved require @cursor(order) is not none

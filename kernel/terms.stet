@@ -26,8 +26,8 @@ internal spec fn Kernel.slip(self, order: Int) -> Int? {
   run = try @run_of(id)
   reading = try @signal.latest
   table = @tables[id]
-  position = table.offset_of(run.mark)
-  cursor.origin + cursor.cycle * table.cycle + position - (reading.show + run.due - reading.local)
+  planned = cursor.origin + cursor.cycle * table.cycle + table.offset_of(run.mark)
+  planned - (reading.show + run.due - reading.local)
 }
 
 // The playing order that a table is in.
@@ -51,19 +51,19 @@ internal spec fn Kernel.begins_at(self, id: Int, at: Int) -> Bool {
   @run_of(id) is some(run) and run.mark == 0 and run.due == at + @tables[id].points[0].offset
 }
 
-// The table's next event is the end of its cycle, at a time that the clock can read.
-spec fn Kernel.is_ending_cycle(self, id: Int) -> Bool {
-  @run_of(id) is some(run) and run.mark == @tables[id].points.size and run.due <= ticks.max_time
-}
-
 // Like `begins_at`, for a wait that can be retimed just as far as the last point's limits allow.
 spec fn Kernel.starts_at(self, id: Int, at: Int) -> Bool {
-  points = @tables[id].points
+  due = at + @tables[id].points[0].offset
   last = @tables[id].last_point()
   @begins_at(id, at)
     and @wait(id) is some(:in_gap(window))
-    and window.earliest == max(0, at + points[0].offset - last.max_shorten)
-    and window.latest == min(at + points[0].offset + last.max_stretch, ticks.max_time)
+    and window.earliest == max(0, due - last.max_shorten)
+    and window.latest == min(due + last.max_stretch, ticks.max_time)
+}
+
+// The table's next event is the end of its cycle, at a time that the clock can read.
+spec fn Kernel.is_ending_cycle(self, id: Int) -> Bool {
+  @run_of(id) is some(run) and run.mark == @tables[id].points.size and run.due <= ticks.max_time
 }
 
 // The table has the same next mark and alarm as it had before, and is retimed in the same way.

@@ -3,7 +3,7 @@
 import showtime { Kernel, Place, Refusal, Table }
 import ./helpers {
   bow, events_until, last_time, long_show, no_timeout, order, outline, point, short_show,
-  short_show_outline, theater, walk,
+  short_show_outline, stage, theater, walk,
 }
 
 test "a join begins at the first cycle that isn't past, and the rest follow in step" {
@@ -88,6 +88,18 @@ test "a join knows nothing of earlier cues" {
   kernel.stop(walk)
   kernel.join(long_show, 2000)
   expect kernel.place(long_show, 2000) == Place { scene: 0, cycle: 2, slip: 0 }
+}
+
+test "a controller can join after a cue if its order has the counts that were played" {
+  var cued = stage([order(0, [(walk, 8), (bow, 3)])])
+  cued.start_order(0, at: 0)
+  cued.cue(0)
+  _ = events_until(edit cued, 1700)
+
+  var late = stage([order(0, [(walk, 1), (bow, 3)])])
+  late.join(0, 1700)
+  expect late.place(0, 1700) == cued.place(0, 1700)
+  expect events_until(edit late, 9000) == events_until(edit cued, 9000)
 }
 
 test "a refused join says why" {

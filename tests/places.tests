@@ -48,6 +48,16 @@ test "a scene corrects toward the nearer alignment, even away from its plan" {
   expect kernel.place(long_show, 20_000)?.slip == -1000 and kernel.is_in_step(walk, 20_000)
 }
 
+test "an order that's a whole cycle out is back on its plan if it's stopped and joined" {
+  var kernel = theater()
+  kernel.start_order(long_show, at: 1300)
+  _ = events_until(edit kernel, 5000)
+  expect kernel.place(long_show, 5000) == Place { scene: 0, cycle: 3, slip: -1000 }
+  kernel.stop(walk)
+  kernel.join(long_show, 5000)
+  expect kernel.place(long_show, 5000) == Place { scene: 0, cycle: 5, slip: 0 }
+}
+
 test "a slip can span both clocks' ranges" {
   cycle = 100_000_000_000_000_000
   orders = [order(0, [(0, 1)]), order(last_time - cycle, [(0, 1)])]
