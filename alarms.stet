@@ -69,7 +69,7 @@ internal fn Alarms.set(edit self, table: Size, at: Int) {
     invariant every other in 1..@width { other == node / 2 or holds_winner(@nodes, other) }
 
     is_right = node % 2
-    rival = @nodes[node ^ 1]
+    rival = @nodes[node + 1 - 2 * is_right]
     if rival.at - is_right < winner.at { winner = rival }
     node /= 2
     @nodes[node] = winner

@@ -46,13 +46,9 @@ internal fn Roster.run(self, id: TableId) -> Run {
 internal inline fn Roster.set(edit self, id: TableId, state: State) {
   proved require id < @states.size
 
-  if state is :running(run) {
-    @alarms.set(id, run.due)
-  } else if @states[id] is :running(_) {
-    @alarms.clear(id)
-  }
-
+  was_running = @states[id] is :running(_)
   @states[id] = state
+  if state is :running(run) { @alarms.set(id, run.due) } else if was_running { @alarms.clear(id) }
 }
 
 // Has `next` take over from `id`, whose cycle is ending. In an order they may be the same table.

@@ -91,7 +91,8 @@ pub fn Kernel.stop(edit self, id: TableId) {
   @roster.set(id, :stopped)
 }
 
-fn Kernel.stop_order(edit self, order: OrderId) {
+// It's inline because a call is a measurable share of stopping a short order.
+inline fn Kernel.stop_order(edit self, order: OrderId) {
   proved require @cursor(order) is not none
 
   @roster.set(@orders[order].table_at(@current_cursor(order)), :stopped)
